@@ -1,9 +1,4 @@
-const beans = Lot { product: "beans", code: "A" }
-const other_beans = Lot { product: "beans", code: "B" }
-
-fn loose(count: Count, lot: Lot) -> Stack { Stack { count, goods: :unit(lot) } }
-
-fn cases(count: Count, inner: [Stack]) -> Stack { Stack { count, goods: :package(:case, inner) } }
+import ./samples { beans, cases, loose, other_beans }
 
 test "counts multiply at every depth, and lots stay apart" {
   stacks = [cases(10, [cases(4, [loose(6, beans)]), loose(2, other_beans)]), loose(3, beans)]

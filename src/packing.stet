@@ -1,0 +1,114 @@
+// Adding to and taking from the stacks that lie in one container. A package is either sealed and
+// full, or gone: once it's opened, what it held lies loose in the container.
+import ./goods { Count, Goods, Lot, Stack, units_among, units_in }
+
+pub data TooFew { available: Int }
+
+// Adds to the stack of the same goods, if there is one.
+pub fn add(edit stacks: List<Stack>, take added: Stack) {
+  claim every lot: Lot {
+    units_among(stacks, lot)
+      == units_among(old stacks, lot) + added.count * units_in(added.goods, lot)
+  }
+
+  if stacks.find_where(stack => stack.goods == added.goods) is some(at) {
+    stacks[at].count += added.count
+  } else {
+    stacks.push(added)
+  }
+}
+
+// Takes `count` things off the stack at `at`.
+pub fn remove(edit stacks: List<Stack>, at: Size, count: Count) -> Stack {
+  require at < stacks.size and count <= stacks[at].count
+  claim result.count == count and result.goods == (old stacks)[at].goods
+  claim every lot: Lot {
+    units_among(stacks, lot) == units_among(old stacks, lot) - count * units_in(result.goods, lot)
+  }
+
+  if count == stacks[at].count { return stacks.remove(at) }
+  stacks[at].count -= count
+  Stack { count, goods: stacks[at].goods }
+}
+
+// Adds what's inside some packages that have been taken off their stack.
+pub fn unpack(edit stacks: List<Stack>, packages: Stack) {
+  claim every lot: Lot {
+    units_among(stacks, lot)
+      == units_among(old stacks, lot) + packages.count * units_in(packages.goods, lot)
+  }
+
+  :package(_, inner) = packages.goods else panic("only a package can be opened")
+  for at, stack in inner {
+    invariant every lot: Lot {
+      units_among(stacks, lot)
+        == units_among(old stacks, lot) + packages.count * units_among(inner[..at], lot)
+    }
+
+    add(edit stacks, Stack { count: packages.count * stack.count, goods: stack.goods })
+  }
+}
+
+// Counts the copies of `wanted`, whether they're loose or inside packages.
+pub fn count_all(stacks: [Stack], wanted: Goods) -> Int {
+  claim if wanted is :unit(lot) { result == units_among(stacks, lot) }
+
+  stacks.sum(stack => stack.count * count_in(stack.goods, wanted))
+}
+
+pub fn count_in(goods: Goods, wanted: Goods) -> Int {
+  claim if wanted is :unit(lot) { result == units_in(goods, lot) }
+
+  if goods == wanted { return 1 }
+  match goods {
+    :unit(_) => 0
+    :package(_, inner) => count_all(inner, wanted)
+  }
+}
+
+// Opens one layer of packaging, to get nearer to `needed` more of `wanted`, and returns what it
+// opened. It chooses the packages that hold the fewest, and opens no more of them than it has to.
+pub fn open_toward(edit stacks: List<Stack>, wanted: Goods, needed: Count) -> Stack {
+  claim every lot: Lot { units_among(stacks, lot) == units_among(old stacks, lot) }
+
+  var best: (Size, Int)? = none
+  for at, stack in stacks {
+    if stack.goods == wanted { continue }
+    held = count_in(stack.goods, wanted)
+    if held > 0 and not (best is some((_, fewest)) and fewest <= held) { best = (at, held) }
+  }
+
+  (chosen, each_holds) = best else panic("the caller has counted what's inside the packages")
+  opened = remove(edit stacks, chosen, min(stacks[chosen].count, needed.ceil_div(each_holds)))
+  unpack(edit stacks, opened)
+  opened
+}
+
+// Takes `wanted` out. It uses what's loose first, and then opens packages.
+pub fn take_out(edit stacks: List<Stack>, wanted: Stack) {
+  claim if fails { stacks == old stacks }
+  claim if wanted.goods is :unit(lot) { fails == (units_among(old stacks, lot) < wanted.count) }
+  claim if succeeds {
+    every lot: Lot {
+      units_among(stacks, lot)
+        == units_among(old stacks, lot) - wanted.count * units_in(wanted.goods, lot)
+    }
+  }
+
+  available = count_all(stacks, wanted.goods)
+  if available < wanted.count { fail TooFew { available } }
+
+  loop {
+    var needed = wanted.count
+    if stacks.find_where(stack => stack.goods == wanted.goods) is some(at) {
+      if stacks[at].count >= wanted.count {
+        _ = remove(edit stacks, at, wanted.count)
+        return
+      }
+
+      needed -= stacks[at].count
+    }
+
+    _ = open_toward(edit stacks, wanted.goods, needed)
+  }
+}

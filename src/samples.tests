@@ -1,0 +1,16 @@
+// Goods for the tests of several modules.
+import ./goods { Count, Lot, Stack }
+
+pub const beans = Lot { product: "beans", code: "A" }
+pub const other_beans = Lot { product: "beans", code: "B" }
+pub const corn = Lot { product: "corn", code: "A" }
+
+pub fn loose(count: Count, lot: Lot) -> Stack { Stack { count, goods: :unit(lot) } }
+
+pub fn packs(count: Count, inner: [Stack]) -> Stack {
+  Stack { count, goods: :package(:pack, inner) }
+}
+
+pub fn cases(count: Count, inner: [Stack]) -> Stack {
+  Stack { count, goods: :package(:case, inner) }
+}
