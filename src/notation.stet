@@ -1,0 +1,160 @@
+// Reads and writes goods, as in `40 cases of 4 packs of 6 beans lot B-101`. The sheets use the same
+// notation as the files, so that a line of one can be copied into the other.
+//
+// Names are folded to one case as they're read, and are compared exactly from then on.
+import unicode
+import ./goods { Count, Goods, Kind, Lot, Stack, total_units }
+import ./packing
+import ./syntax { Reader, Token, is_one_word, mistake }
+
+// The parser recurses, so this keeps it within the stack.
+pub const max_nesting = 1000
+
+pub fn kind_named(token: Token) -> Kind? {
+  Kind.all.first_where(kind => token.is_word(kind.name) or token.is_word(kind.plural))
+}
+
+pub fn read_count(edit reader: Reader) -> Count {
+  token = reader.next
+  if token.form is not :word or not token.text.bytes.all(byte => byte.is_digit()) {
+    fail reader.expected("a count")
+  }
+
+  number = token.text.to_int() else fail too_many(token.at)
+  count = Count.of(number) else fail mistake(token.at, "a count has to be at least 1")
+  _ = reader.advance()
+  count
+}
+
+pub fn too_many(at: Size) -> syntax.Mistake {
+  mistake(at, "this makes more than {Int.max_value().with_commas()} units, which can't be counted")
+}
+
+pub fn too_deep(at: Size) -> syntax.Mistake {
+  mistake(at, "this is nested more than {max_nesting} deep")
+}
+
+pub fn read_product(edit reader: Reader) -> Text {
+  if reader.next.is_word("lot") or kind_named(reader.next) is not none {
+    fail reader.expected("a product")
+  }
+
+  unicode.name_key(reader.name("a product").text)
+}
+
+// Reads `lot CODE`.
+pub fn read_lot_code(edit reader: Reader) -> Text {
+  if not reader.eat("lot") {
+    fail reader.expected("`lot` (a product of several words goes in quotes)")
+  }
+
+  read_code(edit reader, "a lot code")
+}
+
+// Codes are ASCII, so that a look-alike letter or dash that was pasted in can't make two of one.
+pub fn read_code(edit reader: Reader, what: Str) -> Text {
+  token = reader.name(what)
+  if not token.text.is_ascii() {
+    fail mistake(token.at, "{what} can only have ASCII letters, digits and punctuation")
+  }
+
+  token.text.upper_ascii()
+}
+
+// Reads a stack, and the `= TOTAL` that may follow it.
+pub fn read_stack(edit reader: Reader, depth: Int = 0) -> Stack {
+  at = reader.next.at
+  stack = read_counted(edit reader, depth)
+  check_stated_total(edit reader, total_units([stack]) else fail too_many(at))
+  stack
+}
+
+pub fn check_stated_total(edit reader: Reader, actual: Int) {
+  if not reader.eat("=") { return }
+  at = reader.next.at
+  stated = read_count(edit reader)
+  if stated != actual {
+    fail mistake(at, "the total is given as {stated}, but the counts come to {actual}")
+  }
+}
+
+// Reads the rest of a list whose `{` is at `opened_at`. Commas or new lines separate its entries.
+pub fn read_list<E>(edit reader: Reader, opened_at: Size, read_entry: fn(edit Reader) fails E) {
+  loop {
+    if not reader.find_line() { fail mistake(opened_at, "this `\{` is never closed") }
+    if reader.eat("}") { return }
+    read_entry(edit reader)
+    if reader.eat("}") { return }
+    if not reader.eat(",") and not reader.is_at_line_end() {
+      fail reader.expected("`,`, `}` or the end of the line")
+    }
+  }
+}
+
+fn read_counted(edit reader: Reader, depth: Int) -> Stack {
+  at = reader.next.at
+  if depth > max_nesting { fail too_deep(at) }
+  count = read_count(edit reader)
+  if kind_named(reader.next) is some(kind) {
+    _ = reader.advance()
+    inner = read_inside(edit reader, depth + 1)
+    if total_units(inner) is none { fail too_many(at) }
+    return Stack { count, goods: :package(kind, in_standard_order(inner)) }
+  }
+
+  product = read_product(edit reader)
+  Stack { count, goods: :unit(Lot { product, code: read_lot_code(edit reader) }) }
+}
+
+fn read_inside(edit reader: Reader, depth: Int) -> List<Stack> {
+  has_of = reader.eat("of")
+  opened_at = reader.next.at
+  if not reader.eat("\{") {
+    if not has_of { fail reader.expected("`of` or `\{`") }
+    return [read_counted(edit reader, depth)]
+  }
+
+  var inner = List<Stack>()
+  read_list(edit reader, opened_at, (edit entry) => inner.push(read_stack(edit entry, depth)))
+  if inner.is_empty() {
+    fail mistake(opened_at, "a package with no label can't be empty")
+  }
+
+  inner
+}
+
+// Packages with the same contents have to be equal, however those were listed.
+fn in_standard_order(take stacks: List<Stack>) -> List<Stack> {
+  claim every lot: Lot {
+    goods.units_among(result, lot) == goods.units_among(old stacks, lot)
+  }
+
+  if stacks.size == 1 { return stacks }
+  var merged = List<Stack>()
+  for stack in stacks { packing.add(edit merged, stack) }
+  merged.sort_by(stack => stack_text(Stack { count: 1, goods: stack.goods }))
+  merged
+}
+
+pub fn stack_text(stack: Stack) -> Text {
+  match stack.goods {
+    :unit(lot) => "{stack.count} {lot_text(lot)}"
+    :package(kind, inner) => {
+      packages = "{stack.count} {if stack.count == 1 { kind.name } else { kind.plural }}"
+      if inner is [only] { return "{packages} of {stack_text(only)}" }
+      "{packages} of \{ {inner.map(each => stack_text(each)).join(", ")} }"
+    }
+  }
+}
+
+pub fn lot_text(lot: Lot) -> Text { "{product_text(lot.product)} lot {code_text(lot.code)}" }
+
+pub fn product_text(product: Str) -> Text {
+  is_reserved =
+    product == "lot" or Kind.all.any(kind => product == kind.name or product == kind.plural)
+  if is_reserved { "\"{product}\"" } else { code_text(product) }
+}
+
+pub fn code_text(code: Str) -> Text {
+  if is_one_word(code) { code } else { "\"{code}\"" }
+}
