@@ -1,0 +1,83 @@
+// What each labeled container holds. Counts can only change through this module's methods.
+import ./goods { Count, Lot, Stack, tally, total_units, units_among, units_in }
+import ./packing
+
+// A labeled container's position, in the order in which they were described.
+pub type ContainerId = Size
+
+pub type Stock {
+  pub readonly contents: List<List<Stack>> = [],
+  pub readonly units_received: Int = 0,
+}
+
+pub data TooMany {}
+
+pub spec fn Stock.units_at(self, container: Int, lot: Lot) -> Int {
+  if 0 <= container < @contents.size { units_among(@contents[container], lot) } else { 0 }
+}
+
+pub spec fn Stock.units(self, lot: Lot) -> Int { @contents.sum(stacks => units_among(stacks, lot)) }
+
+pub fn Stock.new() -> Stock { Stock {} }
+
+pub fn Stock.add_container(edit self) -> ContainerId {
+  claim result == (old @contents).size and @contents == old @contents + [[]]
+
+  @contents.push([])
+  @contents.size - 1
+}
+
+// Adds donated goods. The whole stock has to fit in an Int, since it could all go into one box.
+pub fn Stock.receive(edit self, into: ContainerId, stack: Stack) {
+  claim if succeeds {
+    every container: Int, lot: Lot {
+      @units_at(container, lot)
+        == (old self).units_at(container, lot)
+          + if container == into { stack.count * units_in(stack.goods, lot) } else { 0 }
+    }
+  }
+
+  units = total_units([stack]) else fail TooMany {}
+  @units_received = @units_received.checked_add(units) else fail TooMany {}
+  packing.add(edit @contents[into], stack)
+}
+
+// Some units of one lot in one container. Every line of a sheet is made from one of these.
+pub data Holding { container: ContainerId, lot: Lot, units: Count }
+
+pub spec fn held_at(holdings: [Holding], container: Int, lot: Lot) -> Int {
+  holdings.sum(held => if held.container == container and held.lot == lot { held.units } else { 0 })
+}
+
+// Lists the whole stock, container by container.
+pub fn Stock.holdings(self) -> List<Holding> {
+  claim every held in result { held.units == @units_at(held.container, held.lot) }
+  claim every container: Int, lot: Lot {
+    held_at(result, container, lot) == @units_at(container, lot)
+  }
+
+  var holdings = List<Holding>()
+  for container, stacks in @contents {
+    invariant every other: Int, lot: Lot {
+      held_at(holdings, other, lot) == if other < container { @units_at(other, lot) } else { 0 }
+    }
+
+    spec before = holdings
+    lots = tally(stacks)
+    for lot, units in lots {
+      invariant every other: Int, any_lot: Lot {
+        held_at(holdings, other, any_lot)
+          == held_at(before, other, any_lot)
+            + if other == container and not _rest.has(any_lot) {
+              lots.get(any_lot) else 0
+            } else {
+              0
+            }
+      }
+
+      holdings.push(Holding { container, lot, units })
+    }
+  }
+
+  holdings
+}

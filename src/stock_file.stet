@@ -1,0 +1,71 @@
+// Reads the files that describe pallets and repacking, and applies each statement as it's read.
+import scan
+import ./goods { Kind }
+import ./notation { kind_named, read_code, read_list, read_stack }
+import ./stock { ContainerId }
+import ./syntax { Reader, mistake }
+import ./warehouse { Container, Source, Warehouse }
+
+type File { name: Str, lines: scan.LineIndex }
+
+fn File.source(self, at: Size) -> Source { "{@name}:{@lines.line_at(at)}" }
+
+pub fn apply(edit warehouse: Warehouse, file_name: Str, text: Str) {
+  file = File { name: file_name, lines: scan.LineIndex(text) }
+  var reader = Reader(text)
+  while reader.find_line() {
+    kind = kind_named(reader.next) else fail reader.expected("a container, such as `pallet P1`")
+    read_container(edit warehouse, edit reader, file, kind, none, 0)
+    reader.need_line_end()
+  }
+}
+
+// Reads `KIND LABEL`, and the contents in braces and the total that may follow.
+fn read_container(
+  edit warehouse: Warehouse,
+  edit reader: Reader,
+  file: File,
+  kind: Kind,
+  outer: ContainerId?,
+  depth: Int,
+) {
+  at = reader.advance().at
+  if depth > notation.max_nesting { fail notation.too_deep(at) }
+  if reader.next.is_word("of") {
+    fail mistake(at, "expected a count before this, or a label after")
+  }
+
+  label_at = reader.next.at
+  label = read_code(edit reader, "a label")
+  if warehouse.find(label) is some(other) {
+    first_use = warehouse.containers[other].described_at
+    fail mistake(label_at, "{warehouse.name(other)} already has this label, at {first_use}")
+  }
+
+  id = warehouse.add_container(Container { kind, label, described_at: file.source(at), outer })
+  units_before = warehouse.stock.units_received
+  opened_at = reader.next.at
+  if reader.eat("\{") {
+    read_list(edit reader, opened_at, (edit entry) => {
+      if kind_named(entry.next) is some(inner_kind) {
+        read_container(edit warehouse, edit entry, file, inner_kind, id, depth + 1)
+      } else {
+        read_donation(edit warehouse, edit entry, file, id, depth)
+      }
+    })
+  }
+
+  notation.check_stated_total(edit reader, warehouse.stock.units_received - units_before)
+}
+
+fn read_donation(
+  edit warehouse: Warehouse,
+  edit reader: Reader,
+  file: File,
+  into: ContainerId,
+  depth: Int,
+) {
+  at = reader.next.at
+  stack = read_stack(edit reader, depth)
+  warehouse.receive(into, stack, file.source(at)) catch _ { fail notation.too_many(at) }
+}

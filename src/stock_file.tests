@@ -1,0 +1,56 @@
+// Applies the files in turn, and returns a line for each holding, or else the mistake.
+fn outcome(files: [Str]) -> Text {
+  var warehouse = Warehouse()
+  for index, text in files {
+    name = "f{index + 1}"
+    apply(edit warehouse, name, text) catch e { return e.show(name, text).lines()[0] }
+  }
+
+  warehouse.stock.holdings()
+    .map(held => "{warehouse.location(held.container)}: {held.units} {notation.lot_text(held.lot)}")
+    .join("\n")
+}
+
+test "pallets hold goods and labeled containers" {
+  text = """
+    # Monday
+    pallet P1 \{
+      10 cases of 4 packs of 6 beans lot A
+      2 cases of \{ 1 beans lot A, 3 beans lot B }
+
+      crate c1 \{ box "m 1" \{ 5 corn lot A } }
+    } = 253
+    box M2
+    """
+
+  expect outcome([text]) == """
+    pallet P1: 242 beans lot A
+    pallet P1: 6 beans lot B
+    box "M 1", in crate C1, on pallet P1: 5 corn lot A
+    """
+}
+
+test "descriptions that are malformed or contradict each other are refused" {
+  expect outcome(["\npallet P1", "box p1"]) == "f2:1:5: pallet P1 already has this label, at f1:2"
+  expect outcome(["pallet P1 \{ 5 corn lot A } = 6"])
+    == "f1:1:30: the total is given as 6, but the counts come to 5"
+  expect outcome(["pallet P1 \{\n5 corn lot A\npallet P2 \{\n}"])
+    == "f1:1:11: this `\{` is never closed"
+  expect outcome(["pallet \{}"]) == "f1:1:8: expected a label, but found `\{`"
+  expect outcome(["pallet P1 \{ case of 6 corn lot A }"])
+    == "f1:1:13: expected a count before this, or a label after"
+  expect outcome(["pallet P1 \{ 1 case \{ box M1 } }"])
+    == "f1:1:22: expected a count, but found `box`"
+  expect outcome(["pallet P1 }"]) == "f1:1:11: expected the end of the line, but found `}`"
+}
+
+test "the stock as a whole has to be countable" {
+  expect outcome(["box A \{ 9223372036854775807 corn lot A }", "box B \{ 1 corn lot B }"])
+    .starts_with("f2:1:9: this makes more than")
+}
+
+test "labeled containers can't nest deeper than the parser goes" {
+  var text = ""
+  for index in 0..1002 { text.add("box B{index} \{\n") }
+  expect outcome([text]) == "f1:1002:1: this is nested more than 1000 deep"
+}

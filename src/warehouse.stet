@@ -1,0 +1,54 @@
+// The labeled containers: what they're called, where they stand, what they hold and how it got
+// there.
+import ./goods { Kind, Stack }
+import ./notation { code_text }
+import ./stock { ContainerId, Stock }
+
+// A line of an input file, as FILE:LINE.
+pub type Source = Text
+
+pub data Container { kind: Kind, label: Text, described_at: Source, outer: ContainerId? = none }
+
+// Goods that went into a container. They came from no container if they were donated in it.
+pub data Transfer { source: Source, from: ContainerId?, to: ContainerId, stacks: List<Stack> }
+
+pub type Warehouse {
+  pub readonly containers: List<Container> = [],
+  pub readonly stock: Stock = Stock(),
+  pub readonly history: List<Transfer> = [],
+  by_label: Map<Text, ContainerId> = Map(),
+}
+
+pub fn Warehouse.new() -> Warehouse { Warehouse {} }
+
+pub fn Warehouse.find(self, label: Str) -> ContainerId? { try @by_label.get(label) }
+
+pub fn Warehouse.add_container(edit self, take container: Container) -> ContainerId {
+  require not @by_label.has(container.label)
+
+  id = @stock.add_container()
+  @by_label[container.label] = id
+  @containers.push(container)
+  id
+}
+
+pub fn Warehouse.receive(edit self, into: ContainerId, stack: Stack, source: Source) {
+  @stock.receive(into, stack)
+  @history.push(Transfer { source, from: none, to: into, stacks: [stack] })
+}
+
+// Such as "box M1".
+pub fn Warehouse.name(self, id: ContainerId) -> Text {
+  "{@containers[id].kind.name} {code_text(@containers[id].label)}"
+}
+
+// Such as "box M1, on pallet P2".
+pub fn Warehouse.location(self, id: ContainerId) -> Text {
+  var location = @name(id), at = id
+  while @containers[at].outer is some(outer) {
+    location.add(", {if @containers[outer].kind is :pallet { "on" } else { "in" }} {@name(outer)}")
+    at = outer
+  }
+
+  location
+}
