@@ -131,7 +131,7 @@ fn in_standard_order(take stacks: List<Stack>) -> List<Stack> {
 
   if stacks.size == 1 { return stacks }
   var merged = List<Stack>()
-  for stack in stacks { packing.add(edit merged, stack) }
+  packing.add_all(edit merged, stacks)
   merged.sort_by(stack => stack_text(Stack { count: 1, goods: stack.goods }))
   merged
 }

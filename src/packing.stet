@@ -18,6 +18,14 @@ pub fn add(edit stacks: List<Stack>, take added: Stack) {
   }
 }
 
+pub fn add_all(edit stacks: List<Stack>, added: [Stack]) {
+  claim every lot: Lot {
+    units_among(stacks, lot) == units_among(old stacks, lot) + units_among(added, lot)
+  }
+
+  for stack in added { add(edit stacks, stack) }
+}
+
 // Takes `count` things off the stack at `at`.
 pub fn remove(edit stacks: List<Stack>, at: Size, count: Count) -> Stack {
   require at < stacks.size and count <= stacks[at].count

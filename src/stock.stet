@@ -42,6 +42,51 @@ pub fn Stock.receive(edit self, into: ContainerId, stack: Stack) {
   packing.add(edit @contents[into], stack)
 }
 
+pub fn Stock.move(edit self, from: ContainerId, to: ContainerId, stack: Stack) {
+  require from != to
+  claim every lot: Lot { @units(lot) == (old self).units(lot) }
+  claim if stack.goods is :unit(lot) { fails == ((old self).units_at(from, lot) < stack.count) }
+  claim if succeeds {
+    every container: Int, lot: Lot {
+      @units_at(container, lot)
+        == (old self).units_at(container, lot)
+          + direction(container, from, to) * stack.count * units_in(stack.goods, lot)
+    }
+  }
+
+  packing.take_out(edit @contents[from], stack)
+  packing.add(edit @contents[to], stack)
+}
+
+// Returns what was moved.
+pub fn Stock.move_all(edit self, from: ContainerId, to: ContainerId) -> List<Stack> {
+  require from != to
+  claim every lot: Lot { @units(lot) == (old self).units(lot) }
+  claim every container: Int, lot: Lot {
+    @units_at(container, lot)
+      == (old self).units_at(container, lot)
+        + direction(container, from, to) * (old self).units_at(from, lot)
+  }
+
+  moved = replace(edit @contents[from], [])
+  packing.add_all(edit @contents[to], moved)
+  moved
+}
+
+spec fn direction(container: Int, from: Int, to: Int) -> Int {
+  if container == to { 1 } else if container == from { -1 } else { 0 }
+}
+
+pub fn Stock.open(edit self, place: ContainerId, packages: Stack) {
+  claim every lot: Lot { @units(lot) == (old self).units(lot) }
+  claim every container: Int, lot: Lot {
+    @units_at(container, lot) == (old self).units_at(container, lot)
+  }
+
+  packing.take_out(edit @contents[place], packages)
+  packing.unpack(edit @contents[place], packages)
+}
+
 // Some units of one lot in one container. Every line of a sheet is made from one of these.
 pub data Holding { container: ContainerId, lot: Lot, units: Count }
 

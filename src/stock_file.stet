@@ -2,6 +2,7 @@
 import scan
 import ./goods { Kind }
 import ./notation { kind_named, read_code, read_list, read_stack }
+import ./repacking
 import ./stock { ContainerId }
 import ./syntax { Reader, mistake }
 import ./warehouse { Container, Source, Warehouse }
@@ -14,8 +15,13 @@ pub fn apply(edit warehouse: Warehouse, file_name: Str, text: Str) {
   file = File { name: file_name, lines: scan.LineIndex(text) }
   var reader = Reader(text)
   while reader.find_line() {
-    kind = kind_named(reader.next) else fail reader.expected("a container, such as `pallet P1`")
-    read_container(edit warehouse, edit reader, file, kind, none, 0)
+    if kind_named(reader.next) is some(kind) {
+      read_container(edit warehouse, edit reader, file, kind, none, 0)
+    } else {
+      source = file.source(reader.next.at)
+      repacking.apply_line(edit warehouse, edit reader, source)
+    }
+
     reader.need_line_end()
   }
 }

@@ -54,3 +54,59 @@ test "labeled containers can't nest deeper than the parser goes" {
   for index in 0..1002 { text.add("box B{index} \{\n") }
   expect outcome([text]) == "f1:1002:1: this is nested more than 1000 deep"
 }
+
+const delivery = """
+  pallet P1 \{ 10 cases of 4 packs of 6 beans lot A, 2 cases of \{ 3 beans lot B, 3 corn lot A } }
+  box M1
+  box M2
+  """
+
+test "units, packs and cases are moved, and moved again" {
+  repacking = """
+    move 2 cases of 4 packs of 6 beans lot A from P1 to M1
+    move 1 pack of 6 beans lot A from P1 to M1
+    move 1 case of \{ 3 corn lot A, 3 beans lot B } from P1 to M1
+    move 7 beans lot A from M1 to M2
+    move 1 beans lot B from M1 to M2
+    box M3 \{ 1 beans lot A }
+    move all from M2 to M3
+    """
+
+  expect outcome([delivery, repacking]) == """
+    pallet P1: 186 beans lot A
+    pallet P1: 3 beans lot B
+    pallet P1: 3 corn lot A
+    box M1: 47 beans lot A
+    box M1: 2 beans lot B
+    box M1: 3 corn lot A
+    box M3: 8 beans lot A
+    box M3: 1 beans lot B
+    """
+}
+
+test "an `open` line says which package the units came from" {
+  pallet = "pallet P1 \{ 1 case of 24 beans lot A, 1 pack of 6 beans lot A }\nbox M1"
+  moves = "move 1 beans lot A from P1 to M1\nmove 1 pack of 6 beans lot A from P1 to M1"
+  expect outcome([pallet, moves]).starts_with("f2:2:6: this needs 1 pack of 6 beans lot A")
+  expect outcome([pallet, "open 1 case of 24 beans lot A on P1", moves])
+    == "pallet P1: 23 beans lot A\nbox M1: 7 beans lot A"
+}
+
+fn after_delivery(lines: Str) -> Text { outcome([delivery, lines]) }
+
+test "repacking that contradicts the stock is refused" {
+  expect after_delivery("move 4 corn lot A from P1 to M1\nmove 3 corn lot A from P1 to M2")
+    == "f2:2:6: this needs 3 corn lot A, but by now pallet P1 has 2 (it holds 2 corn lot A)"
+  expect after_delivery("move 1 case of 24 beans lot A from P1 to M1")
+    == "f2:1:6: this needs 1 case of 24 beans lot A, but by now pallet P1 has 0"
+      + " (it holds 10 cases of 4 packs of 6 beans lot A)"
+  expect after_delivery("open 1 pack of 6 beans lot A in M1")
+    == "f2:1:6: this needs 1 pack of 6 beans lot A, but by now box M1 has 0"
+  expect after_delivery("open 1 corn lot A in P1") == "f2:1:6: only a package can be opened"
+  expect after_delivery("move all from P1 to p1")
+    == "f2:1:21: this moves goods from pallet P1 to itself"
+  expect after_delivery("move all from P1 to M3\nbox M3")
+    == "f2:1:21: no container is labeled M3 before this line"
+  expect after_delivery("move 1 corn lot A to M1") == "f2:1:19: expected `from`, but found `to`"
+  expect after_delivery("mvoe all from P1 to M1").starts_with("f2:1:1: expected `move`, ")
+}

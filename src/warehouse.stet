@@ -37,6 +37,20 @@ pub fn Warehouse.receive(edit self, into: ContainerId, stack: Stack, source: Sou
   @history.push(Transfer { source, from: none, to: into, stacks: [stack] })
 }
 
+pub fn Warehouse.move(edit self, from: ContainerId, to: ContainerId, stack: Stack, source: Source) {
+  @stock.move(from, to, stack)
+  @history.push(Transfer { source, from, to, stacks: [stack] })
+}
+
+pub fn Warehouse.move_all(edit self, from: ContainerId, to: ContainerId, source: Source) {
+  stacks = @stock.move_all(from, to)
+  @history.push(Transfer { source, from, to, stacks })
+}
+
+pub fn Warehouse.open(edit self, place: ContainerId, packages: Stack) {
+  @stock.open(place, packages)
+}
+
 // Such as "box M1".
 pub fn Warehouse.name(self, id: ContainerId) -> Text {
   "{@containers[id].kind.name} {code_text(@containers[id].label)}"

@@ -1,0 +1,90 @@
+// The lines of a stock file that say what volunteers did with goods that were already described.
+import ./goods { Lot, Stack, tally }
+import ./notation { code_text, read_code, read_stack, stack_text }
+import ./packing
+import ./stock { ContainerId }
+import ./syntax { Mistake, Reader, mistake }
+import ./warehouse { Source, Warehouse }
+
+pub fn apply_line(edit warehouse: Warehouse, edit reader: Reader, source: Source) {
+  // Whatever a line says, it never creates or loses a unit of any lot.
+  claim every lot: Lot {
+    warehouse.stock.units(lot) == (old warehouse).stock.units(lot)
+  }
+
+  if reader.eat("move") {
+    if reader.eat("all") {
+      (from, to) = read_route(warehouse, edit reader)
+      warehouse.move_all(from, to, source)
+    } else {
+      apply_move(edit warehouse, edit reader, source)
+    }
+  } else if reader.eat("open") {
+    apply_open(edit warehouse, edit reader)
+  } else {
+    fail reader.expected("`move`, `open` or a container such as `pallet P1`")
+  }
+}
+
+// move GOODS from LABEL to LABEL
+fn apply_move(edit warehouse: Warehouse, edit reader: Reader, source: Source) {
+  at = reader.next.at
+  stack = read_stack(edit reader)
+  (from, to) = read_route(warehouse, edit reader)
+  warehouse.move(from, to, stack, source) catch e {
+    fail too_few(warehouse, from, stack, e.available, at)
+  }
+}
+
+// open PACKAGES in LABEL
+fn apply_open(edit warehouse: Warehouse, edit reader: Reader) {
+  at = reader.next.at
+  packages = read_stack(edit reader)
+  if packages.goods is :unit(_) { fail mistake(at, "only a package can be opened") }
+  read_in_or_on(edit reader)
+  place = read_label(warehouse, edit reader)
+  warehouse.open(place, packages) catch e {
+    fail too_few(warehouse, place, packages, e.available, at)
+  }
+}
+
+fn read_in_or_on(edit reader: Reader) {
+  if not reader.eat("in") and not reader.eat("on") { fail reader.expected("`in` or `on`") }
+}
+
+fn read_route(warehouse: Warehouse, edit reader: Reader) -> (ContainerId, ContainerId) {
+  reader.need("from")
+  from = read_label(warehouse, edit reader)
+  reader.need("to")
+  at = reader.next.at
+  to = read_label(warehouse, edit reader)
+  if from == to {
+    fail mistake(at, "this moves goods from {warehouse.name(from)} to itself")
+  }
+
+  (from, to)
+}
+
+fn read_label(warehouse: Warehouse, edit reader: Reader) -> ContainerId {
+  at = reader.next.at
+  label = read_code(edit reader, "a label")
+  warehouse.find(label)
+    else fail mistake(at, "no container is labeled {code_text(label)} before this line")
+}
+
+// Shows how the container has those lots packed, since the line may only have misdescribed that.
+fn too_few(
+  warehouse: Warehouse,
+  place: ContainerId,
+  wanted: Stack,
+  available: Int,
+  at: Size,
+) -> Mistake {
+  lots = tally([wanted]).keys()
+  related = warehouse.stock.contents[place]
+    .filter(stack => lots.any(lot => packing.count_in(stack.goods, :unit(lot)) > 0))
+    .map(stack => stack_text(stack))
+  problem = "this needs {stack_text(wanted)}, but by now {warehouse.name(place)} has {available}"
+  if related.is_empty() { return mistake(at, problem) }
+  mistake(at, "{problem} (it holds {related.join(", ")})")
+}
