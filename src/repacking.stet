@@ -21,8 +21,12 @@ pub fn apply_line(edit warehouse: Warehouse, edit reader: Reader, source: Source
     }
   } else if reader.eat("open") {
     apply_open(edit warehouse, edit reader)
+  } else if reader.eat("put") {
+    apply_put(edit warehouse, edit reader)
+  } else if reader.eat("take") {
+    apply_take(edit warehouse, edit reader)
   } else {
-    fail reader.expected("`move`, `open` or a container such as `pallet P1`")
+    fail reader.expected("`move`, `open`, `put`, `take` or a container such as `pallet P1`")
   }
 }
 
@@ -46,6 +50,30 @@ fn apply_open(edit warehouse: Warehouse, edit reader: Reader) {
   warehouse.open(place, packages) catch e {
     fail too_few(warehouse, place, packages, e.available, at)
   }
+}
+
+// put LABEL in LABEL
+fn apply_put(edit warehouse: Warehouse, edit reader: Reader) {
+  id = read_label(warehouse, edit reader)
+  read_in_or_on(edit reader)
+  at = reader.next.at
+  outer = read_label(warehouse, edit reader)
+  if not warehouse.put(id, outer) {
+    fail mistake(at, "this would put {warehouse.name(id)} inside itself")
+  }
+}
+
+// take LABEL from LABEL
+fn apply_take(edit warehouse: Warehouse, edit reader: Reader) {
+  id = read_label(warehouse, edit reader)
+  reader.need("from")
+  at = reader.next.at
+  outer = read_label(warehouse, edit reader)
+  if id == outer or not warehouse.is_within(id, outer) {
+    fail mistake(at, "{warehouse.name(outer)} doesn't hold {warehouse.location(id)}")
+  }
+
+  warehouse.set_apart(id)
 }
 
 fn read_in_or_on(edit reader: Reader) {

@@ -110,3 +110,28 @@ test "repacking that contradicts the stock is refused" {
   expect after_delivery("move 1 corn lot A to M1") == "f2:1:19: expected `from`, but found `to`"
   expect after_delivery("mvoe all from P1 to M1").starts_with("f2:1:1: expected `move`, ")
 }
+
+const boxed = "pallet P1 \{ box M1 \{ 5 corn lot A } }\npallet P2\ncrate C1"
+
+test "a labeled container is moved with all that it holds" {
+  expect outcome([boxed, "put M1 in C1\nput C1 on P2"])
+    == "box M1, in crate C1, on pallet P2: 5 corn lot A"
+  expect outcome([boxed, "take M1 from P1"]) == "box M1: 5 corn lot A"
+}
+
+test "moving everything takes the labeled containers that are there now" {
+  expect outcome([boxed, "move all from P1 to P2"]) == "box M1, on pallet P2: 5 corn lot A"
+  expect outcome([boxed, "put M1 in C1\nmove all from P1 to P2"])
+    == "box M1, in crate C1: 5 corn lot A"
+  expect outcome([boxed, "put M1 in C1\nmove all from C1 to P2"])
+    == "box M1, on pallet P2: 5 corn lot A"
+  expect outcome([boxed, "move all from P1 to M1"]) == "box M1, on pallet P1: 5 corn lot A"
+}
+
+test "a container can't be inside itself, or leave a place where it isn't" {
+  expect outcome([boxed, "put M1 in M1"]) == "f2:1:11: this would put box M1 inside itself"
+  expect outcome([boxed, "put C1 in M1\nput P1 in C1"])
+    == "f2:2:11: this would put pallet P1 inside itself"
+  expect outcome([boxed, "take M1 from P2"])
+    == "f2:1:14: pallet P2 doesn't hold box M1, on pallet P1"
+}

@@ -17,6 +17,7 @@ pub type Warehouse {
   pub readonly stock: Stock = Stock(),
   pub readonly history: List<Transfer> = [],
   by_label: Map<Text, ContainerId> = Map(),
+  inner: List<Set<ContainerId>> = [],  // For each container, those whose `outer` it is.
 }
 
 pub fn Warehouse.new() -> Warehouse { Warehouse {} }
@@ -28,6 +29,8 @@ pub fn Warehouse.add_container(edit self, take container: Container) -> Containe
 
   id = @stock.add_container()
   @by_label[container.label] = id
+  @inner.push(Set())
+  if container.outer is some(outer) { _ = @inner[outer].add(id) }
   @containers.push(container)
   id
 }
@@ -42,9 +45,32 @@ pub fn Warehouse.move(edit self, from: ContainerId, to: ContainerId, stack: Stac
   @history.push(Transfer { source, from, to, stacks: [stack] })
 }
 
+// Labeled containers go along with the goods, except for one that `to` is, or is inside.
 pub fn Warehouse.move_all(edit self, from: ContainerId, to: ContainerId, source: Source) {
   stacks = @stock.move_all(from, to)
   @history.push(Transfer { source, from, to, stacks })
+  for id in @inner[from].keys() { _ = @put(id, to) }
+}
+
+// Puts a labeled container in another, with all that it holds. Returns false, and leaves it where
+// it is, if that would put it inside itself.
+pub fn Warehouse.put(edit self, id: ContainerId, outer: ContainerId) -> Bool {
+  if @is_within(outer, id) { return false }
+  @set_apart(id)
+  _ = @inner[outer].add(id)
+  @containers[id].outer = outer
+  true
+}
+
+pub fn Warehouse.set_apart(edit self, id: ContainerId) {
+  if @containers[id].outer.take() is some(outer) { _ = @inner[outer].swap_remove(id) }
+}
+
+// Says whether `id` is `other`, or is inside it at any depth.
+pub fn Warehouse.is_within(self, id: ContainerId, other: ContainerId) -> Bool {
+  var at = id
+  while at != other { at = @containers[at].outer else return false }
+  true
 }
 
 pub fn Warehouse.open(edit self, place: ContainerId, packages: Stack) {
