@@ -1,5 +1,7 @@
-// Goods for the tests of several modules.
+// Goods and stock for the tests of several modules.
 import ./goods { Count, Lot, Stack }
+import ./stock_file
+import ./warehouse { Warehouse }
 
 pub const beans = Lot { product: "beans", code: "A" }
 pub const other_beans = Lot { product: "beans", code: "B" }
@@ -13,4 +15,10 @@ pub fn packs(count: Count, inner: [Stack]) -> Stack {
 
 pub fn cases(count: Count, inner: [Stack]) -> Stack {
   Stack { count, goods: :package(:case, inner) }
+}
+
+pub fn warehouse_of(text: Str) -> Warehouse {
+  var warehouse = Warehouse()
+  stock_file.apply(edit warehouse, "stock", text)
+  warehouse
 }

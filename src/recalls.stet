@@ -1,0 +1,62 @@
+// The recalled lots, and where their units are.
+import ./goods { Lot }
+import ./notation { read_lot_code, read_product }
+import ./stock { Holding, Stock, held_at }
+import ./syntax { Reader }
+
+// With no product, it recalls every product's lot of that code.
+pub data Recall { product: Text?, code: Text }
+
+pub data Recalls { listed: Set<Recall> }
+
+// What it means for a lot to be recalled.
+pub spec fn is_recalled(recalls: Recalls, lot: Lot) -> Bool {
+  any recall in recalls.listed {
+    recall.code == lot.code and (recall.product is none or recall.product == lot.product)
+  }
+}
+
+pub fn Recalls.cover(self, lot: Lot) -> Bool {
+  claim result == is_recalled(self, lot)
+
+  @listed.has(Recall { product: lot.product, code: lot.code })
+    or @listed.has(Recall { product: none, code: lot.code })
+}
+
+// Each line is `PRODUCT lot CODE` or `lot CODE`.
+pub fn parse(text: Str) -> Recalls {
+  var reader = Reader(text), listed = Set<Recall>()
+  while reader.find_line() {
+    product: Text? = if reader.next.is_word("lot") { none } else { read_product(edit reader) }
+    _ = listed.add(Recall { product, code: read_lot_code(edit reader) })
+    reader.need_line_end()
+  }
+
+  Recalls { listed }
+}
+
+pub fn locate(stock: Stock, recalls: Recalls) -> List<Holding> {
+  // Every recalled unit is found once, in the container that has it, and no clean unit is listed.
+  claim every container: Int, lot: Lot {
+    held_at(result, container, lot)
+      == if is_recalled(recalls, lot) { stock.units_at(container, lot) } else { 0 }
+  }
+
+  stock.holdings().filter(held => recalls.cover(held.lot))
+}
+
+// The recalls that name no lot that's in stock.
+pub fn Recalls.unmatched(self, found: [Holding]) -> List<Recall> {
+  var matched = Set<Recall>()
+  for held in found {
+    _ = matched.add(Recall { product: held.lot.product, code: held.lot.code })
+    _ = matched.add(Recall { product: none, code: held.lot.code })
+  }
+
+  @listed.keys().filter(recall => not matched.has(recall))
+}
+
+pub fn Recall.text(self) -> Text {
+  if @product is some(product) { return notation.lot_text(Lot { product, code: @code }) }
+  "lot {notation.code_text(@code)} of any product"
+}

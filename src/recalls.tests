@@ -1,0 +1,31 @@
+import ./samples { beans, corn, other_beans, warehouse_of }
+
+test "a recall names one product's lot, or that code of every product, in any case" {
+  expect [beans, other_beans, corn].map(lot => parse("Beans LOT a").cover(lot))
+    == [true, false, false]
+  expect [beans, other_beans, corn].map(lot => parse("# notice 7\n\nlot a\n").cover(lot))
+    == [true, false, true]
+  expect not parse("").cover(beans)
+}
+
+test "a line that can't be read is refused, and not skipped" {
+  expect parse("beans A") fails syntax.Mistake { at: 6, .. }
+  expect parse("beans lot A, B") fails syntax.Mistake { at: 11, .. }
+  expect parse("beans lot A 1") fails syntax.Mistake { at: 12, .. }
+}
+
+test "a recall follows its units through several boxes" {
+  warehouse = warehouse_of("""
+    pallet P1 \{ 2 cases of \{ 6 beans lot A, 6 beans lot B } }
+    box M1
+    box M2
+    move 1 case of \{ 6 beans lot A, 6 beans lot B } from P1 to M1
+    move 2 beans lot A from M1 to M2
+    """)
+
+  recalls = parse("beans lot A\nlot A\ncorn lot A\nlot Z")
+  found = locate(warehouse.stock, recalls)
+  expect found.map(held => "{held.container}:{held.units}") == ["0:6", "1:4", "2:2"]
+  expect recalls.unmatched(found).map(recall => recall.text())
+    == ["corn lot A", "lot Z of any product"]
+}
