@@ -31,6 +31,17 @@ fn is_visible(c: Char) -> Bool {
   unicode.is_printable(c) and not unicode.is_default_ignorable(c)
 }
 
+// Some editors begin a file with a byte-order mark.
+pub fn without_bom(bytes: [u8]) -> [u8] { bytes.strip_prefix("\u{feff}") else bytes }
+
+pub fn decode(file: [u8]) -> Text {
+  bytes = without_bom(file)
+  if bytes.utf8() is some(text) { return text }
+  var at: Size = 0
+  while bytes.decode_char(at) is some((_, size)) { at += size }
+  fail mistake(at, "this isn't UTF-8 text")
+}
+
 const blanks = ascii_set(" \t\r")
 const word_ends = ascii_set(" \t\r\n\{},=\"#")
 const quote_ends = ascii_set("\"\r\n")

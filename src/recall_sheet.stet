@@ -1,0 +1,65 @@
+// The sheet that says where each recalled lot is, and how it got there.
+import unicode
+import ./goods { Lot, Stack, tally }
+import ./notation { lot_text, stack_text }
+import ./packing
+import ./recalls { Recalls, locate }
+import ./stock { Holding }
+import ./warehouse { Transfer, Warehouse }
+
+pub fn write(warehouse: Warehouse, recalls: Recalls) -> Text {
+  var sheet = "RECALL SHEET\n"
+  if recalls.listed.is_empty() { return sheet + "\nNo lots are recalled.\n" }
+
+  found = locate(warehouse.stock, recalls)
+  trails = trails_of(warehouse, recalls)
+  for lot, holdings in found.group_by(held => held.lot) {
+    total = holdings.sum(held => Int(held.units))
+    sheet.add("\n{lot_text(lot)}: set aside {total.with_noun("unit", "units")}\n")
+    for held in holdings { sheet.add(holding_text(warehouse, held)) }
+    sheet.add("  Trail:\n")
+    for row in unicode.format_table(trails[lot], [:left, :right]).lines() {
+      sheet.add("    {row}\n")
+    }
+  }
+
+  unmatched = recalls.unmatched(found)
+  if not unmatched.is_empty() { sheet.add("\nRecalled, but not in stock:\n") }
+  for recall in unmatched { sheet.add("  {recall.text()}\n") }
+  sheet
+}
+
+fn holding_text(warehouse: Warehouse, held: Holding) -> Text {
+  var text = "  [ ] {held.units.with_commas()} from {warehouse.location(held.container)}\n"
+  for stack in warehouse.stock.contents[held.container] {
+    units = stack.count * packing.count_in(stack.goods, :unit(held.lot))
+    if units > 0 {
+      text.add("        {units.with_commas()} {packaging_text(stack)}\n")
+    }
+  }
+
+  text
+}
+
+fn packaging_text(stack: Stack) -> Text {
+  if stack.goods is :unit(_) { "loose" } else { "in {stack_text(stack)}" }
+}
+
+// For each recalled lot, a row for each line of the files that brought or moved some of it.
+fn trails_of(warehouse: Warehouse, recalls: Recalls) -> Map<Lot, List<List<Text>>> {
+  var trails = Map<Lot, List<List<Text>>>()
+  for transfer in warehouse.history {
+    for lot, units in tally(transfer.stacks) {
+      if not recalls.cover(lot) { continue }
+      trails.get_or_insert(lot, [])
+        .push([transfer.source, units.with_commas(), route_text(warehouse, transfer)])
+    }
+  }
+
+  trails
+}
+
+fn route_text(warehouse: Warehouse, transfer: Transfer) -> Text {
+  from = transfer.from else return "arrived with {warehouse.name(transfer.to)}"
+  "moved from {warehouse.name(from)} to {warehouse.name(transfer.to)}"
+}
