@@ -1,0 +1,86 @@
+// An order, and which lots and containers fill it.
+import ./goods { Count, Lot }
+import ./notation { kind_named, product_text, read_count, read_product }
+import ./recalls { Recalls, is_recalled }
+import ./stock { Holding, Stock, held_at }
+import ./syntax { Reader, mistake }
+
+// The units that are wanted of each product.
+pub type Order = Map<Text, Count>
+
+// Each line is `COUNT PRODUCT`.
+pub fn parse(text: Str) -> Order {
+  var reader = Reader(text), order = Order()
+  while reader.find_line() {
+    count = read_count(edit reader)
+    at = reader.next.at
+    if kind_named(reader.next) is not none {
+      fail mistake(at, "an order counts single units, as in `48 beans`")
+    }
+
+    product = read_product(edit reader)
+    if order.get(product) is some(earlier) {
+      fail mistake(at, "an earlier line already orders {earlier} {product_text(product)}")
+    }
+
+    order[product] = count
+    reader.need_line_end()
+  }
+
+  order
+}
+
+pub spec fn units_of_product(holdings: [Holding], product: Text) -> Int {
+  holdings.sum(held => if held.lot.product == product { held.units } else { 0 })
+}
+
+pub spec fn clean_units(holdings: [Holding], recalls: Recalls, product: Text) -> Int {
+  holdings.sum(held => if held.lot.product == product and not is_recalled(recalls, held.lot) {
+    held.units
+  } else {
+    0
+  })
+}
+
+// Chooses what to pick, from the containers in the order in which they were described.
+pub fn allocate(stock: Stock, order: Order, recalls: Recalls) -> List<Holding> {
+  // Nothing that's recalled is picked.
+  claim every pick in result { not is_recalled(recalls, pick.lot) }
+
+  // Nobody is sent for more than a container has.
+  claim every container: Int, lot: Lot {
+    held_at(result, container, lot) <= stock.units_at(container, lot)
+  }
+
+  // Each product is filled exactly, or else with all of its clean stock.
+  claim every product: Text {
+    units_of_product(result, product)
+      == min(order.get(product) else 0, clean_units(stock.holdings(), recalls, product))
+  }
+
+  var picks = List<Holding>(), picked = Map<Text, Int>()
+  holdings = stock.holdings()
+  for at, held in holdings {
+    invariant every container: Int, lot: Lot {
+      held_at(picks, container, lot) <= held_at(holdings[..at], container, lot)
+    }
+
+    invariant every product: Text {
+      (picked.get(product) else 0) == units_of_product(picks, product)
+    }
+
+    invariant every product: Text {
+      (picked.get(product) else 0)
+        == min(order.get(product) else 0, clean_units(holdings[..at], recalls, product))
+    }
+
+    so_far = picked.get(held.lot.product) else 0
+    needed = (order.get(held.lot.product) else 0) - so_far
+    if needed == 0 or recalls.cover(held.lot) { continue }
+    units = min(needed, held.units)
+    picks.push(Holding { ..held, units })
+    picked[held.lot.product] = so_far + units
+  }
+
+  picks
+}
