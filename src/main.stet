@@ -2,21 +2,30 @@
 import cli
 import io
 import system
+import ./order { Order }
+import ./pick_sheet
+import ./picking
 import ./recall_sheet
 import ./recalls { Recall, Recalls }
 import ./stock_file
 import ./syntax { Mistake }
 import ./warehouse { Warehouse }
 
-// Turns descriptions of donated pallets into a sheet that locates recalled goods.
+// Turns descriptions of donated pallets into a pick sheet, and a sheet that locates recalled goods.
 data Options {
-  stock: Files,    // pallets and repacking, in the order that they happened
-  recalls: Files,  // the recalled lots, which may be an empty file
+  stock: Files,          // pallets and repacking, in the order that they happened
+  recalls: Files,        // the recalled lots, which may be an empty file
+  order: AtMostOneFile,  // what to pick; without it, only the recall sheet is printed
 }
 
 type Files = List<cli.File> where it.size > 0
 
-Options is cli.Cli { stock as "STOCK", recalls as "-r --recalls FILE" }
+// An optional field would silently keep only the last of two orders.
+type AtMostOneFile = List<cli.File> where it.size <= 1, "can only be given once"
+
+Options is cli.Cli {
+  stock as "STOCK", recalls as "-r --recalls FILE", order as "-o --order FILE"
+}
 
 // Each case holds the message for the user.
 type Failure = mistake(Text) | unreadable(Text) | output_lost(Text)
@@ -64,12 +73,25 @@ fn read_recalls(files: [cli.File]) -> Recalls {
   Recalls { listed }
 }
 
+fn read_order(file: cli.File) -> Order {
+  text = read_text(file)
+  order.parse(text) catch e { fail shown(e, file, text) }
+}
+
 fn run(options: Options) -> u8 {
   warehouse = read_warehouse(options.stock)
   recalled = read_recalls(options.recalls)
-  sheets = recall_sheet.write(warehouse, recalled)
+  var sheets = "", is_short = false
+  if options.order is [file] {
+    wanted = read_order(file)
+    picks = picking.plan(warehouse.stock, wanted, recalled)
+    is_short = pick_sheet.is_short(wanted, picks)
+    sheets = pick_sheet.write(warehouse, wanted, recalled, picks) + "\n\n"
+  }
+
+  sheets.add(recall_sheet.write(warehouse, recalled))
   io.with_stdout(add => add(sheets)) catch e { fail Failure.output_lost("{e}") }
-  0
+  if is_short { 4 } else { 0 }
 }
 
 fn main() -> u8 {

@@ -59,6 +59,48 @@ test "the recall sheet says where a lot is, how it's packed and how it got there
   })
 }
 
+test "the pick sheet comes first, and a short order has its own exit code" with scenarios {
+  sheet = """
+    PICK SHEET
+
+    From pallet P1
+      CAUTION: don't pick beans lot B, which is recalled
+      [ ] 234 beans lot A
+            pull 9 cases of 4 packs of 6 beans lot A
+            pull 3 packs of 6 beans lot A
+      [ ] 2 corn lot A
+            open 1 case of \{ 3 beans lot B, 3 corn lot A }
+            pull 2 loose
+
+    From pallet P2
+      [ ] 24 beans lot C
+            pull 2 cases of 12 beans lot C
+
+    From box M1
+      CAUTION: don't pick beans lot B, which is recalled
+      [ ] 6 beans lot A
+            pull 1 pack of 6 beans lot A
+
+    Product  Ordered  Picked
+    corn           2       2
+    beans      1,000     264  SHORT by 736 (6 recalled)
+    rice           1       0  SHORT by 1 (not in stock)
+    """
+
+  with_files(() => {
+    write_file("order", "2 corn\n1000 beans\n1 rice\n")
+    recall_sheet = run_command("pallets moves -r recalls").stdout
+    expect run_command("pallets moves -r recalls -o order")
+      == CommandResult { exit_code: 4, stdout: "{sheet}\n\n\n{recall_sheet}" }
+
+    write_file("order", "6 corn")
+    expect run_command("pallets moves -r recalls -o order").exit_code == 0
+    write_file("order", "7 corn")
+    expect run_command("pallets -r empty -o order").stdout.contains("SHORT by 1 (no more in stock)")
+    expect run_command("pallets -r empty -o empty").stdout.contains("Nothing is ordered.")
+  })
+}
+
 test "every file of recalls counts" with scenarios {
   with_files(() => {
     expect run_command(each("pallets -r recalls -r empty", "pallets -r empty -r recalls"))
@@ -77,6 +119,9 @@ test "a mistake in any file means that no sheet is printed" with scenarios {
       1,
       "bad:2:15: no container is labeled P9 before this line\n  move all from P9 to M1\n                ^",
     )
+    write_file("bad", "beans\n")
+    expect run_command("pallets -r recalls -o bad")
+      == refused(1, "bad:1:1: expected a count, but found `beans`\n  beans\n  ^")
     write_file("bad", "beans lot\n")
     expect run_command("pallets -r bad") == refused(
       1,
@@ -102,6 +147,7 @@ test "a wrong command line is refused" with scenarios {
       == refused(2, "picksheet: ./moves: this file is named twice")
     expect run_command("pallets").exit_code == 2
     expect run_command("-r recalls").exit_code == 2
+    expect run_command("pallets -r recalls -o empty -o empty").exit_code == 2
     expect run_command("--help").stdout.contains("usage")
   })
 }

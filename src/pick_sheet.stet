@@ -1,0 +1,73 @@
+// The sheet that tells workers what to pull from which container, and what the order still lacks.
+import unicode
+import ./notation { lot_text, product_text, stack_text }
+import ./order { Order }
+import ./picking { Pick }
+import ./recalls { Recalls, locate }
+import ./stock { Holding }
+import ./warehouse { Warehouse }
+
+pub fn write(warehouse: Warehouse, order: Order, recalls: Recalls, picks: [Pick]) -> Text {
+  var sheet = "PICK SHEET\n"
+  if order.is_empty() { return sheet + "\nNothing is ordered.\n" }
+
+  recalled = locate(warehouse.stock, recalls)
+  recalled_by_container = recalled.group_by(held => held.container)
+  for container, picks_here in picks.group_by(pick => pick.share.container) {
+    sheet.add("\nFrom {warehouse.location(container)}\n")
+    if recalled_by_container.get(container) is some(nearby) {
+      for held in nearby {
+        sheet.add("  CAUTION: don't pick {lot_text(held.lot)}, which is recalled\n")
+      }
+    }
+
+    for pick in picks_here { sheet.add(pick_text(pick)) }
+  }
+
+  sheet + "\n" + summary(order, picks, recalled)
+}
+
+pub fn is_short(order: Order, picks: [Pick]) -> Bool {
+  picked = units_by_product(picks.map(pick => pick.share))
+  order.any((product, ordered) => (picked.get(product) else 0) < ordered)
+}
+
+fn pick_text(pick: Pick) -> Text {
+  var text = "  [ ] {pick.share.units.with_commas()} {lot_text(pick.share.lot)}\n"
+  for stack in pick.opened { text.add("        open {stack_text(stack)}\n") }
+  for stack in pick.pulled {
+    text.add(
+      "        pull {if stack.goods is :unit(_) { "{stack.count} loose" } else { stack_text(stack) }}\n"
+    )
+  }
+
+  text
+}
+
+fn summary(order: Order, picks: [Pick], recalled: [Holding]) -> Text {
+  picked = units_by_product(picks.map(pick => pick.share))
+  held_back = units_by_product(recalled)
+  var rows: List<List<Text>> = [["Product", "Ordered", "Picked"]]
+  for product, ordered in order {
+    units = picked.get(product) else 0
+    var row: List<Text> = [product_text(product), ordered.with_commas(), units.with_commas()]
+    if units < ordered {
+      reason = match held_back.get(product) {
+        some(count) => "{count.with_commas()} recalled"
+        none => if units == 0 { "not in stock" } else { "no more in stock" }
+      }
+
+      row.push("SHORT by {(ordered - units).with_commas()} ({reason})")
+    }
+
+    rows.push(row)
+  }
+
+  unicode.format_table(rows, [:left, :right, :right])
+}
+
+fn units_by_product(holdings: [Holding]) -> Map<Text, Int> {
+  var units = Map<Text, Int>()
+  for held in holdings { units.get_or_insert(held.lot.product, 0) += held.units }
+  units
+}
