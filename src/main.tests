@@ -101,6 +101,21 @@ test "the pick sheet comes first, and a short order has its own exit code" with 
   })
 }
 
+test "a lot that resembles a recalled one is usable, but both sheets flag it" with scenarios {
+  with_files(() => {
+    write_file("recalls", "beans lot A")
+    write_file("order", "1 corn")
+    sheets = run_command("pallets -r recalls -o order").stdout
+    expect sheets.contains(
+      "  [ ] 1 corn lot A\n        CHECK first: this resembles beans lot A, which is recalled\n"
+    )
+    expect sheets.ends_with(
+      "CHECK: these count as clean, but resemble recalled lots:\n"
+        + "  [ ] corn lot A at pallet P1 (like beans lot A)\n"
+    )
+  })
+}
+
 test "every file of recalls counts" with scenarios {
   with_files(() => {
     expect run_command(each("pallets -r recalls -r empty", "pallets -r empty -r recalls"))

@@ -1,9 +1,10 @@
 // The sheet that tells workers what to pull from which container, and what the order still lacks.
 import unicode
+import ./goods { Lot }
 import ./notation { lot_text, product_text, stack_text }
 import ./order { Order }
 import ./picking { Pick }
-import ./recalls { Recalls, locate }
+import ./recalls { Recall, Recalls, locate }
 import ./stock { Holding }
 import ./warehouse { Warehouse }
 
@@ -13,6 +14,7 @@ pub fn write(warehouse: Warehouse, order: Order, recalls: Recalls, picks: [Pick]
 
   recalled = locate(warehouse.stock, recalls)
   recalled_by_container = recalled.group_by(held => held.container)
+  lookalikes = recalls.lookalikes(picks.map(pick => pick.share))
   for container, picks_here in picks.group_by(pick => pick.share.container) {
     sheet.add("\nFrom {warehouse.location(container)}\n")
     if recalled_by_container.get(container) is some(nearby) {
@@ -21,7 +23,7 @@ pub fn write(warehouse: Warehouse, order: Order, recalls: Recalls, picks: [Pick]
       }
     }
 
-    for pick in picks_here { sheet.add(pick_text(pick)) }
+    for pick in picks_here { sheet.add(pick_text(pick, lookalikes)) }
   }
 
   sheet + "\n" + summary(order, picks, recalled)
@@ -32,8 +34,12 @@ pub fn is_short(order: Order, picks: [Pick]) -> Bool {
   order.any((product, ordered) => (picked.get(product) else 0) < ordered)
 }
 
-fn pick_text(pick: Pick) -> Text {
+fn pick_text(pick: Pick, lookalikes: Map<Lot, Recall>) -> Text {
   var text = "  [ ] {pick.share.units.with_commas()} {lot_text(pick.share.lot)}\n"
+  if lookalikes.get(pick.share.lot) is some(recall) {
+    text.add("        CHECK first: this resembles {recall.text()}, which is recalled\n")
+  }
+
   for stack in pick.opened { text.add("        open {stack_text(stack)}\n") }
   for stack in pick.pulled {
     text.add(

@@ -23,6 +23,7 @@ pub fn write(warehouse: Warehouse, recalls: Recalls) -> Text {
     }
   }
 
+  sheet.add(lookalikes_text(warehouse, recalls))
   unmatched = recalls.unmatched(found)
   if not unmatched.is_empty() { sheet.add("\nRecalled, but not in stock:\n") }
   for recall in unmatched { sheet.add("  {recall.text()}\n") }
@@ -36,6 +37,22 @@ fn holding_text(warehouse: Warehouse, held: Holding) -> Text {
     if units > 0 {
       text.add("        {units.with_commas()} {packaging_text(stack)}\n")
     }
+  }
+
+  text
+}
+
+fn lookalikes_text(warehouse: Warehouse, recalls: Recalls) -> Text {
+  holdings = warehouse.stock.holdings()
+  lookalikes = recalls.lookalikes(holdings)
+  if lookalikes.is_empty() { return "" }
+
+  var text = "\nCHECK: these count as clean, but resemble recalled lots:\n"
+  for held in holdings {
+    recall = lookalikes.get(held.lot) else continue
+    text.add(
+      "  [ ] {lot_text(held.lot)} at {warehouse.location(held.container)} (like {recall.text()})\n"
+    )
   }
 
   text

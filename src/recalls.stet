@@ -56,6 +56,38 @@ pub fn Recalls.unmatched(self, found: [Holding]) -> List<Recall> {
   @listed.keys().filter(recall => not matched.has(recall))
 }
 
+// Finds the clean lots that a slip of typing may have kept from being recalled, each with the
+// recall that it resembles. Any product counts, since two people may name one product differently.
+pub fn Recalls.lookalikes(self, holdings: [Holding]) -> Map<Lot, Recall> {
+  by_outline = @listed.keys().group_by(recall => outline(recall.code))
+  var lookalikes = Map<Lot, Recall>()
+  for held in holdings {
+    if not @cover(held.lot) and by_outline.get(outline(held.lot.code)) is some(similar) {
+      lookalikes[held.lot] = similar[0]
+    }
+  }
+
+  lookalikes
+}
+
+// A code without its punctuation and leading zeros, and with the letters that look like digits as
+// those digits.
+fn outline(code: Str) -> List<u8> {
+  var kept = List<u8>()
+  for byte in code.bytes {
+    read_as = match byte {
+      'O' => '0'
+      'I' | 'L' => '1'
+      else => byte
+    }
+
+    if kept.is_empty() and read_as == '0' { continue }
+    if read_as.is_digit() or read_as.is_letter() { kept.push(read_as) }
+  }
+
+  kept
+}
+
 pub fn Recall.text(self) -> Text {
   if @product is some(product) { return notation.lot_text(Lot { product, code: @code }) }
   "lot {notation.code_text(@code)} of any product"

@@ -29,3 +29,16 @@ test "a recall follows its units through several boxes" {
   expect recalls.unmatched(found).map(recall => recall.text())
     == ["corn lot A", "lot Z of any product"]
 }
+
+fn resembles(stocked: Str, recalled: Str) -> Bool {
+  not parse(recalled).lookalikes(warehouse_of("box M \{ 1 {stocked} }").stock.holdings()).is_empty()
+}
+
+test "near misses are noticed" {
+  expect resembles(
+    "beans lot B-101",
+    each("beans lot B101", "lot b-lOI", "bean lot B-101", "lot B-101."),
+  )
+  expect resembles("beans lot 0042", "beans lot 42")
+  expect not resembles("beans lot B-101", each("beans lot B-101", "beans lot B-102", "lot B-11"))
+}
