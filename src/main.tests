@@ -1,5 +1,6 @@
 // These tests run the real main on a simulated machine.
 import server/scenarios { CommandResult, run_command, start_command, write_file }
+import ./model { Amount, Batch, Donation, Model, Place, Repacking }
 
 const pallets = """
   pallet P1 \{
@@ -172,5 +173,78 @@ test "a reader that goes away ends the tool with 141" with scenarios {
     process = start_command("pallets -r recalls")
     process.close_output()
     expect process.wait_for_exit(1m) == 141
+  })
+}
+
+test "both sheets agree with a model that tracks every unit" (
+  donations: List<Donation>,
+  repackings: List<Repacking>,
+  is_recalled: [Bool; 3],
+  beans: Amount,
+  corn: Amount,
+) with scenarios {
+  model = Model(donations, repackings)
+  recalled = Batch.all.filter(batch => is_recalled[Int(batch)])
+  with_files(() => {
+    write_file("stock", model.lines.join("\n"))
+    write_file("recalls", recalled.map(batch => batch.text).join("\n"))
+    write_file("order", "{beans} beans\n{corn} corn")
+    ran = run_command("stock -r recalls -o order")
+    (pick_sheet, some(recall_sheet)) =
+      ran.stdout.cut_text("RECALL SHEET") else panic("{ran.stderr}")
+    model.check_recall_sheet(recall_sheet, recalled)
+
+    picked = model.follow_pick_sheet(pick_sheet)
+    expect not picked.any(batch => recalled.has(batch))
+    for (product, ordered) in [("beans", Int(beans)), ("corn", Int(corn))] {
+      clean = Batch.all
+        .filter(batch => batch.product == product and not recalled.has(batch))
+        .sum(batch => model.held(0, batch) + model.held(1, batch) + model.held(2, batch))
+      expect picked.count(batch => batch.product == product) == min(ordered, clean)
+    }
+
+    expect ran.exit_code == if picked.size < beans + corn { 4 } else { 0 }
+  })
+}
+
+test "moving one unit more than the model has is refused at that line" (
+  donations: List<Donation>,
+  repackings: List<Repacking>,
+  place: Place,
+  batch: Batch,
+) with scenarios {
+  model = Model(donations, repackings)
+  held = model.held(place, batch)
+  with_files(() => {
+    write_file(
+      "stock",
+      model.lines.join("\n") + "\nbox X\nmove {held + 1} {batch.text} from {place} to X",
+    )
+    ran = run_command("stock -r empty")
+    expect ran.exit_code == 1 and ran.stdout == ""
+    expect ran.stderr.starts_with(
+      "stock:{model.lines.size + 2}:6: this needs {held + 1} {batch.text}, but by now box {place} has {held}"
+    )
+  })
+}
+
+test "a damaged file gives sheets or a located mistake, and never a crash" (
+  position: u16,
+  new_byte: u8?,
+) with scenarios {
+  more = "open 1 case of 12 beans lot C in P2 # a note\ntake M2 from P2\nmove all from M1 to \"M2\""
+  var stock = copy "{pallets} = 24\n{moves}\n{more}".bytes
+  index = Int(position) % stock.size
+  if new_byte is some(byte) { stock[index] = byte } else { stock.truncate(index) }
+  with_files(() => {
+    write_file("stock", stock)
+    write_file("order", "1000 beans")
+    ran = run_command("stock -r recalls -o order")
+    if ran.exit_code == 1 {
+      expect ran.stdout == "" and ran.stderr.starts_with("stock:") and ran.stderr.ends_with("^\n")
+    } else {
+      expect ran.exit_code == if ran.stdout.contains("SHORT") { 4 } else { 0 }
+      expect ran.stderr == "" and ran.stdout.contains("RECALL SHEET")
+    }
   })
 }
