@@ -13,15 +13,12 @@ import ./warehouse { Warehouse }
 
 // Turns descriptions of donated pallets into a pick sheet, and a sheet that locates recalled goods.
 data Options {
-  stock: Files,          // pallets and repacking, in the order that they happened
-  recalls: Files,        // the recalled lots, which may be an empty file
-  order: AtMostOneFile,  // what to pick; without it, only the recall sheet is printed
+  stock: Files,           // pallets and repacking, in the order that they happened
+  recalls: Files,         // the recalled lots, which may be an empty file
+  order: List<cli.File>,  // what to pick; without it, only the recall sheet is printed
 }
 
 type Files = List<cli.File> where it.size > 0
-
-// An optional field would silently keep only the last of two orders.
-type AtMostOneFile = List<cli.File> where it.size <= 1, "can only be given once"
 
 Options is cli.Cli {
   stock as "STOCK", recalls as "-r --recalls FILE", order as "-o --order FILE"
@@ -73,17 +70,22 @@ fn read_recalls(files: [cli.File]) -> Recalls {
   Recalls { listed }
 }
 
-fn read_order(file: cli.File) -> Order {
-  text = read_text(file)
-  order.parse(text) catch e { fail shown(e, file, text) }
+fn read_order(files: [cli.File]) -> Order {
+  var wanted = Order()
+  for file in files {
+    text = read_text(file)
+    order.add_lines(edit wanted, text) catch e { fail shown(e, file, text) }
+  }
+
+  wanted
 }
 
 fn run(options: Options) -> u8 {
   warehouse = read_warehouse(options.stock)
   recalled = read_recalls(options.recalls)
   var sheets = "", is_short = false
-  if options.order is [file] {
-    wanted = read_order(file)
+  if not options.order.is_empty() {
+    wanted = read_order(options.order)
     picks = picking.plan(warehouse.stock, wanted, recalled)
     is_short = pick_sheet.is_short(wanted, picks)
     sheets = pick_sheet.write(warehouse, wanted, recalled, picks) + "\n\n"

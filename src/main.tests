@@ -124,6 +124,18 @@ test "every file of recalls counts" with scenarios {
   })
 }
 
+test "an order can be in several files, but a product can't be in two" with scenarios {
+  with_files(() => {
+    write_file("corn", "1 corn")
+    write_file("beans", "2 beans")
+    write_file("both", "1 corn\n2 beans")
+    expect run_command("pallets -r empty -o corn -o beans")
+      == run_command("pallets -r empty -o both")
+    expect run_command("pallets -r empty -o corn -o both")
+      == refused(1, "both:1:3: an earlier line already orders 1 corn\n  1 corn\n    ^")
+  })
+}
+
 fn refused(exit_code: u8, message: Str) -> CommandResult {
   CommandResult { exit_code, stderr: "{message}\n" }
 }
@@ -163,7 +175,6 @@ test "a wrong command line is refused" with scenarios {
       == refused(2, "picksheet: ./moves: this file is named twice")
     expect run_command("pallets").exit_code == 2
     expect run_command("-r recalls").exit_code == 2
-    expect run_command("pallets -r recalls -o empty -o empty").exit_code == 2
     expect run_command("--help").stdout.contains("usage")
   })
 }

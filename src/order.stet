@@ -9,8 +9,8 @@ import ./syntax { Reader, mistake }
 pub type Order = Map<Text, Count>
 
 // Each line is `COUNT PRODUCT`.
-pub fn parse(text: Str) -> Order {
-  var reader = Reader(text), order = Order()
+pub fn add_lines(edit order: Order, text: Str) {
+  var reader = Reader(text)
   while reader.find_line() {
     count = read_count(edit reader)
     at = reader.next.at
@@ -26,8 +26,6 @@ pub fn parse(text: Str) -> Order {
     order[product] = count
     reader.need_line_end()
   }
-
-  order
 }
 
 pub spec fn units_of_product(holdings: [Holding], product: Text) -> Int {

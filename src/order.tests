@@ -1,4 +1,4 @@
-import ./samples { warehouse_of }
+import ./samples { order_of, warehouse_of }
 
 fn picks_for(order: Str, recalled: Str) -> List<Text> {
   warehouse = warehouse_of("""
@@ -6,7 +6,7 @@ fn picks_for(order: Str, recalled: Str) -> List<Text> {
     pallet P2 \{ 10 beans lot B }
     """)
 
-  allocate(warehouse.stock, parse(order), recalls.parse(recalled))
+  allocate(warehouse.stock, order_of(order), recalls.parse(recalled))
     .map(pick => "{warehouse.name(pick.container)}: {pick.units} {notation.lot_text(pick.lot)}")
 }
 
@@ -22,10 +22,10 @@ test "a recall holds back its own lot and no other" {
 }
 
 test "an order that could be misread is refused" {
-  expect parse("2 cases of beans") fails syntax.Mistake { at: 2, .. }
-  expect parse("2 black beans") fails syntax.Mistake { at: 8, .. }
-  expect parse("2 beans lot A") fails syntax.Mistake { at: 8, .. }
-  expect parse("2 beans\n3 BEANS") fails syntax.Mistake {
+  expect order_of("2 cases of beans") fails syntax.Mistake { at: 2, .. }
+  expect order_of("2 black beans") fails syntax.Mistake { at: 8, .. }
+  expect order_of("2 beans lot A") fails syntax.Mistake { at: 8, .. }
+  expect order_of("2 beans\n3 BEANS") fails syntax.Mistake {
     at: 10,
     message: "an earlier line already orders 2 beans",
   }

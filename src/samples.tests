@@ -1,5 +1,6 @@
 // Goods and stock for the tests of several modules.
 import ./goods { Count, Lot, Stack }
+import ./order { Order }
 import ./stock_file
 import ./warehouse { Warehouse }
 
@@ -21,4 +22,10 @@ pub fn warehouse_of(text: Str) -> Warehouse {
   var warehouse = Warehouse()
   stock_file.apply(edit warehouse, "stock", text)
   warehouse
+}
+
+pub fn order_of(text: Str) -> Order {
+  var wanted = Order()
+  order.add_lines(edit wanted, text)
+  wanted
 }
