@@ -1,0 +1,39 @@
+#!/bin/sh
+# Runs the built program on far more than a warehouse holds, and checks the totals on its sheets.
+set -eu
+
+echo 'beans lot BAD' > recalls
+
+# 20,000 pallets, with a box filled from each.
+awk 'BEGIN {
+  for (i = 0; i < 20000; i++) {
+    print "pallet P" i " { 40 cases of 4 packs of 6 beans lot L" i ", 2 cases of 5 beans lot BAD }"
+    print "box M" i
+    print "move 7 beans lot BAD from P" i " to M" i
+  }
+}' > many
+echo '19200000 beans' > order
+"$PROGRAM" many --recalls recalls --order order > out
+grep -qx 'beans  *19,200,000  19,200,000' out
+grep -qx 'beans lot BAD: set aside 200,000 units' out
+test "$(grep -c '\[ \] 7 from box M' out)" = 20000
+
+# One lot that's reboxed 100,000 times.
+awk 'BEGIN {
+  print "box B0 { 5 cases of 6 beans lot BAD }"
+  for (i = 1; i <= 100000; i++) print "box B" i "\nmove all from B" (i - 1) " to B" i
+}' > reboxed
+"$PROGRAM" reboxed --recalls recalls > out
+test "$(grep -F '[ ]' out)" = '  [ ] 30 from box B100000'
+test "$(grep -c 'moved from' out)" = 100000
+
+# The deepest packing and the largest count that are allowed.
+awk 'BEGIN {
+  printf "box B { 7 cases of "
+  for (i = 1; i < 1000; i++) printf "1 pack of "
+  print "1317624576693539401 beans lot A }"
+}' > deep
+echo '9223372036854775806 beans' > order
+"$PROGRAM" deep --recalls recalls --order order > out
+grep -qF '[ ] 9,223,372,036,854,775,806 beans lot A' out
+grep -qF 'pull 1317624576693539400 loose' out
