@@ -4,7 +4,8 @@
 - **Which package did a volunteer open?** A repacking line may take units from a container that has
   the lot in several sorts of package. We assume that loose goods go first, and then the packages
   that hold the fewest. An `open` line says otherwise. A wrong guess can misdescribe the packaging,
-  but not how many units of a lot are in a labeled container.
+  and so refuse a later move of a sealed package, but can't change how many units of a lot are in a
+  labeled container.
 - **Is a lot that's spelled almost like a recalled one recalled?** We say no, so that clean stock
   stays usable, and flag it on both sheets for a person to check.
 - **Which clean stock goes first?** The spec has no dates, so it's the container described first.
@@ -14,7 +15,26 @@
 2. Repacking never creates or loses a unit.
 3. A recall finds every unit of its lot, however often it was reboxed.
 4. No recalled unit is ever picked, not even inside a case that's pulled whole.
-5. Two lots never share a line, and a recall of one doesn't hold back another.
+5. Two lots are never merged into one line, and a recall of one doesn't hold back another.
 6. I get what I ordered, or all the clean stock there is, and nobody is sent for goods that aren't
    there.
 7. A file that's malformed or contradicts itself gives me no sheet, and I'm told where it's wrong.
+
+## Other rules
+- A lot is a product and a code. The same code on another product is another lot.
+- A clean lot is flagged if its code matches a recalled code, of any product, apart from punctuation,
+  spaces, leading zeros, O for 0, and I or L for 1.
+- A recall that matches no stock isn't an error. The recall sheet lists it.
+- The recall sheet describes the stock as it is before the order is picked.
+- The trail follows goods between labeled containers. `put` and `take` only show in the location.
+- A pick uses the largest whole packages that fit, and opens the smallest for the rest. A package
+  with more than one lot is never pulled whole.
+- The pick sheet warns of recalled goods that are directly in a container that's picked from.
+- A label can be described only once, and before it's used. A stock file can't be named twice, nor
+  a product twice in an order.
+- A package with no label can't be empty, or hold a labeled container.
+- `move all` leaves the destination where it is, if that's inside the source.
+- A product that's called `lot`, or by a kind of container such as `bags`, needs quotes.
+- Invisible characters in a name are refused. Spaces in a quoted name count as one.
+- The whole stock can have at most 2^63 - 1 units, and a description can nest 1,000 deep. Both are
+  the machine's limits, and more is refused with a located error.

@@ -2,6 +2,8 @@
 # Tests the output and exit codes of the built program, $PROGRAM. It runs in an empty folder.
 set -eu
 
+examples=$(dirname "$0")/../examples
+
 # Runs a command, saves what it prints in the files out and err, and checks its exit code.
 expect_exit() {
   expected_code=$1
@@ -31,3 +33,8 @@ expect_text err 'no such file or folder'
 
 expect_exit 0 "$PROGRAM" --help
 expect_text out usage
+
+# The example in README.md.
+cp "$examples"/*.txt .
+expect_exit 0 "$PROGRAM" pallets.txt repacking.txt --order order.txt --recalls recalls.txt
+diff sheets.txt out

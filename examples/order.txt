@@ -1,0 +1,3 @@
+100 beans
+8 corn
+30 "peanut butter"
