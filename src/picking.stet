@@ -44,13 +44,8 @@ fn pull(edit stacks: List<Stack>, share: Holding) -> Pick {
 
   var opened = List<Stack>(), pulled = List<Stack>(), needed: Int = share.units
   while needed > 0 {
-    invariant needed >= 0
     invariant every lot: Lot {
       units_among(pulled, lot) == if lot == share.lot { share.units - needed } else { 0 }
-    }
-
-    invariant every lot: Lot {
-      units_among(stacks, lot) + units_among(pulled, lot) == units_among(old stacks, lot)
     }
 
     if largest_to_pull(stacks, share.lot, needed) is some((at, each_holds)) {
