@@ -3,9 +3,9 @@
 ## Open questions
 - **Which package did a volunteer open?** A repacking line may take units from a container that has
   the lot in several sorts of package. We assume that loose goods go first, and then the packages
-  that hold the fewest. An `open` line says otherwise. A wrong guess can misdescribe the packaging,
-  and so refuse a later move of a sealed package, but can't change how many units of a lot are in a
-  labeled container.
+  that hold the fewest, or in a tie the sort that has lain there longest. An `open` line says
+  otherwise. A wrong guess can misdescribe the packaging, and so refuse a later move of a sealed
+  package, but can't change how many units of a lot are in a labeled container.
 - **Is a lot that's spelled almost like a recalled one recalled?** We say no, so that clean stock
   stays usable, and flag it on both sheets for a person to check.
 - **Which clean stock goes first?** The spec has no dates, so it's the container described first.

@@ -1,6 +1,8 @@
 // These tests run the real main on a simulated machine.
 import server/scenarios { CommandResult, run_command, start_command, write_file }
-import ./model { Amount, Batch, Donation, Model, Place, Repacking }
+import ./model { Amount, Donation, Model, Place, Repacking }
+import ./model_items { Batch }
+import ./model_worker { follow_pick_sheet }
 
 const pallets = """
   pallet P1 \{
@@ -99,6 +101,22 @@ test "the pick sheet comes first, and a short order has its own exit code" with 
     write_file("order", "7 corn")
     expect run_command("pallets -r empty -o order").stdout.contains("SHORT by 1 (no more in stock)")
     expect run_command("pallets -r empty -o empty").stdout.contains("Nothing is ordered.")
+  })
+}
+
+test "every package to open is printed, a case before the pack that's in it" with scenarios {
+  entry = """
+      [ ] 31 beans lot A
+            open 1 case of 4 packs of 6 beans lot A
+            open 1 pack of 6 beans lot A
+            pull 1 case of 4 packs of 6 beans lot A
+            pull 1 pack of 6 beans lot A
+            pull 1 loose
+    """
+
+  with_files(() => {
+    write_file("order", "31 beans")
+    expect run_command("pallets -r empty -o order").stdout.contains("From pallet P1\n{entry}\n\n")
   })
 }
 
@@ -205,12 +223,12 @@ test "both sheets agree with a model that tracks every unit" (
       ran.stdout.cut_text("RECALL SHEET") else panic("{ran.stderr}")
     model.check_recall_sheet(recall_sheet, recalled)
 
-    picked = model.follow_pick_sheet(pick_sheet)
+    picked = follow_pick_sheet(model, pick_sheet)
     expect not picked.any(batch => recalled.has(batch))
     for (product, ordered) in [("beans", Int(beans)), ("corn", Int(corn))] {
       clean = Batch.all
         .filter(batch => batch.product == product and not recalled.has(batch))
-        .sum(batch => model.held(0, batch) + model.held(1, batch) + model.held(2, batch))
+        .sum(batch => model.total(batch))
       expect picked.count(batch => batch.product == product) == min(ordered, clean)
     }
 

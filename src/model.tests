@@ -1,11 +1,6 @@
-// A model of the warehouse that keeps every single unit apart, to check the printed sheets against.
-// It's written from the spec, and shares no code with the program.
-
-pub table Batch | product: Str | text: Str {
-  beans_a       | "beans"      | "beans lot A"
-  beans_b       | "beans"      | "beans lot B"
-  corn_a        | "corn"       | "corn lot A"
-}
+// A model of the warehouse that keeps every single unit and package apart, to check the printed
+// sheets against. It's written from the spec and NOTES.md, and shares no code with the program.
+import ./model_items { Batch, Item, describe, dig_out, sealed }
 
 pub type Few = Int where 1 <= it <= 3
 pub type Amount = Int where 1 <= it <= 40
@@ -20,7 +15,12 @@ pub type Thing =
 // One of the things is then carried whole along `route`.
 pub data Donation { count: Few, thing: Thing, place: Place, route: List<Place> }
 
-pub type Repacking = units(Amount, Batch, Place, Place) | everything(Place, Place)
+// `which` chooses among the packages that the first place has by then, at any depth.
+pub type Repacking =
+  | units(Amount, Batch, Place, Place)
+  | packages(Few, which: u8, Place, Place)
+  | open(Few, which: u8, Place)
+  | everything(Place, Place)
 
 fn Thing.text(self) -> Text {
   match self {
@@ -31,17 +31,22 @@ fn Thing.text(self) -> Text {
   }
 }
 
-fn Thing.units(self) -> List<Batch> {
+fn Thing.item(self) -> Item {
   match self {
-    :unit(batch) => [batch]
-    :pack(n, batch) => List.filled(n, batch)
-    :case(packs, n, batch) => List.filled(packs, List.filled(n, batch)).flat_map(pack => pack)
-    :mixed(n, first, m, second) => List.filled(n, first) + List.filled(m, second)
+    :unit(batch) => :unit(batch)
+    :pack(n, batch) => pack_of(n, batch)
+    :case(packs, n, batch) => sealed("case", List.filled(packs, pack_of(n, batch)))
+    :mixed(n, first, m, second) =>
+      sealed("case", List.filled(n, Item.unit(first)) + [pack_of(m, second)])
   }
 }
 
-// `boxes` has the units in the boxes labeled 0, 1 and 2, and `lines` the file that says so.
-pub type Model { boxes: List<List<Batch>>, pub readonly lines: List<Text> }
+fn pack_of(count: Few, batch: Batch) -> Item {
+  sealed("pack", List.filled(count, Item.unit(batch)))
+}
+
+// `boxes` has what lies in the boxes labeled 0, 1 and 2, and `lines` the file that says so.
+pub type Model { pub readonly boxes: List<List<Item>>, pub readonly lines: List<Text> }
 
 pub fn Model.new(donations: [Donation], repackings: [Repacking]) -> Model {
   var model = Model { boxes: [[], [], []], lines: [] }
@@ -49,101 +54,78 @@ pub fn Model.new(donations: [Donation], repackings: [Repacking]) -> Model {
     model.lines.push("box {place} \{")
     for donation in donations.filter(each_one => each_one.place == place) {
       model.lines.push("{donation.count} {donation.thing.text()}")
-      for _ in 0..donation.count { model.boxes[place].extend(donation.thing.units()) }
+      model.boxes[place].append(List.filled(donation.count, donation.thing.item()))
     }
 
     model.lines.push("}")
   }
 
-  // Single units are left for later, since moving one could open a package that has yet to move.
-  for donation in donations.filter(
-    each_one => each_one.thing is :case(_, _, _) | :mixed(_, _, _, _)
-  ) {
+  for donation in donations {
     var from = donation.place
     for to in donation.route {
-      model.carry("1 {donation.thing.text()}", donation.thing.units(), from, to)
+      model.carry(1, donation.thing.item(), from, to)
       from = to
     }
   }
 
-  for repacking in repackings {
-    match repacking {
-      :units(amount, batch, from, to) => {
-        count = min(Int(amount), model.held(from, batch))
-        if count > 0 {
-          model.carry("{count} {batch.text}", List.filled(count, batch), from, to)
-        }
-      }
-      :everything(from, to) => model.carry("all", model.boxes[from], from, to)
-    }
-  }
-
+  for repacking in repackings { model.repack(repacking) }
   model
 }
 
-fn Model.carry(edit self, what: Str, units: [Batch], from: Int, to: Int) {
-  if from == to { return }
-  @lines.push("move {what} from {from} to {to}")
-  for batch in units {
-    at = @boxes[from].find(batch) else panic("the model only moves what's there")
-    _ = @boxes[from].remove(at)
-    @boxes[to].push(batch)
+// Does as much of it as can be done, which may be nothing.
+fn Model.repack(edit self, repacking: Repacking) {
+  match repacking {
+    :units(amount, batch, from, to) => @carry(amount, :unit(batch), from, to)
+    :packages(count, which, from, to) => if @package_at(from, which) is some(package) {
+      @carry(count, package, from, to)
+    }
+    :open(count, which, place) => if @package_at(place, which) is some(package) {
+      @open(count, package, place)
+    }
+    :everything(from, to) => @carry_all(from, to)
   }
 }
 
-pub fn Model.held(self, place: Int, batch: Batch) -> Int {
-  @boxes[place].count(unit => unit == batch)
+fn Model.package_at(self, place: Place, which: u8) -> Item? {
+  packages = @boxes[place].flat_map(item => item.parts()).filter(part => part is :package(_, _))
+  if packages.is_empty() { none } else { packages[Int(which) % packages.size] }
 }
 
-fn number(word: Str) -> Int {
+fn Model.carry(edit self, most: Int, item: Item, from: Place, to: Place) {
+  count = min(most, @copies(from, item))
+  if from == to or count == 0 { return }
+  @lines.push("move {describe(count, item)} from {from} to {to}")
+  @boxes[to].append(dig_out(edit @boxes[from], count, item))
+}
+
+fn Model.carry_all(edit self, from: Place, to: Place) {
+  if from == to { return }
+  @lines.push("move all from {from} to {to}")
+  @boxes[to].append(replace(edit @boxes[from], []))
+}
+
+fn Model.open(edit self, most: Int, package: Item, place: Place) {
+  count = min(most, @copies(place, package))
+  @lines.push("open {describe(count, package)} in {place}")
+  for dug in dig_out(edit @boxes[place], count, package) { @boxes[place].append(dug.contents()) }
+}
+
+fn Model.copies(self, place: Int, item: Item) -> Int {
+  @boxes[place].sum(each_one => each_one.copies_of(item))
+}
+
+pub fn Model.held(self, place: Int, batch: Batch) -> Int { @copies(place, :unit(batch)) }
+
+pub fn Model.total(self, batch: Batch) -> Int {
+  @boxes.sum(items => items.sum(item => item.copies_of(:unit(batch))))
+}
+
+pub fn number(word: Str) -> Int {
   word.replace(",", "").to_int() else panic("a number is printed here")
 }
 
-fn batch_in(line: Str) -> Batch {
+pub fn batch_in(line: Str) -> Batch {
   Batch.all.first_where(batch => line.contains(batch.text)) else panic("a lot is printed here")
-}
-
-// Reads the sheet as a worker would, and returns the units that are picked.
-pub fn Model.follow_pick_sheet(self, sheet: Str) -> List<Batch> {
-  var boxes = copy @boxes, picked = List<Batch>(), place = 0, batch = Batch.beans_a, owed = 0
-  var seen = Set<(Int, Batch)>()
-  for line in sheet.lines() {
-    match line.words().list() {
-      ["From", "box", label] => place = number(label)
-      ["[", "]", count, _, "lot", _] => {
-        expect owed == 0
-        batch = batch_in(line)
-        owed = number(count)
-        expect seen.add((place, batch))
-      }
-      ["pull", ..] => {
-        expect Batch.all.all(other => other == batch or not line.contains(other.text))
-        for _ in 0..units_described(line) {
-          at = boxes[place].find(batch) else panic("a worker is sent for what isn't there")
-          picked.push(boxes[place].remove(at))
-          owed -= 1
-        }
-      }
-      else => {}
-    }
-  }
-
-  expect owed == 0
-  picked
-}
-
-// Adds up a description of one lot, such as
-// `2 cases of { 3 beans lot A, 1 pack of 2 beans lot A }`.
-fn units_described(line: Str) -> Int {
-  (outside, inside) = line.cut('{')
-  product_of(outside)
-    * if inside is some(parts) { parts.split(',').list().sum(part => product_of(part)) } else { 1 }
-}
-
-fn product_of(text: Str) -> Int {
-  var product = 1
-  for word in text.words() { product *= word.to_int() else 1 }
-  product
 }
 
 // The boxes to tick, the lines on packaging and the trail each have to account for every unit.
@@ -156,7 +138,7 @@ pub fn Model.check_recall_sheet(self, sheet: Str, recalled: [Batch]) {
     match line.words().list() {
       [_, "lot", _, "set", "aside", total, _] => {
         batch = batch_in(line)
-        expect number(total) == @boxes.sum(units => units.count(unit => unit == batch))
+        expect number(total) == @total(batch)
       }
       ["[", "]", count, "from", "box", label] => {
         place = number(label)

@@ -19,6 +19,12 @@ test "whole cases are pulled first, then packs, then single units" {
   ]
 }
 
+test "the largest packages that fit are pulled, and the smallest is opened for the rest" {
+  contents = "3 packs of 4 beans lot A, 2 cases of 10 beans lot A, 1 tray of 30 beans lot A"
+  expect steps_for(contents, "13 beans")
+    == ["open 1 pack of 4 beans lot A", "pull 1 case of 10 beans lot A", "pull 3 beans lot A"]
+}
+
 test "a case with a recalled unit in it is opened, and only its clean goods are pulled" {
   expect steps_for("3 cases of \{ 1 beans lot BAD, 2 packs of 6 beans lot A }", "24 beans") == [
     "open 2 cases of \{ 1 beans lot BAD, 2 packs of 6 beans lot A }",

@@ -1,0 +1,59 @@
+// A worker who carries out the pick sheet in the model's warehouse, a line at a time from the top,
+// and can only lay hands on what's lying in the container at that moment.
+import ./model { Model, batch_in, number }
+import ./model_items { Batch, Item, describe, lift }
+
+// Returns the units that are picked.
+pub fn follow_pick_sheet(model: Model, sheet: Str) -> List<Batch> {
+  sections = sheet.trim().split_text("\n\n").list()
+  expect sections[0] == "PICK SHEET"
+  var picked = List<Batch>(), visited = Set<Int>()
+  for section in sections[1..sections.size - 1] {
+    entries = section.split_text("\n  [ ] ").list()
+    place = number(entries[0].lines()[0].trim_prefix("From box "))
+    expect visited.add(place)
+
+    var items = copy model.boxes[place], seen = Set<Batch>()
+    for entry in entries[1..] {
+      lines = entry.lines()
+      batch = batch_in(lines[0])
+      expect seen.add(batch)
+      units = lines[1..].flat_map(step => carry_out(edit items, step.trim(), batch))
+      expect lines[0] == "{units.size} {batch.text}"
+      expect units == List.filled(units.size, batch)
+      picked.extend(units)
+    }
+  }
+
+  picked
+}
+
+// Returns the units that the step takes out of the container.
+fn carry_out(edit items: List<Item>, step: Str, batch: Batch) -> List<Batch> {
+  match step.words().list() {
+    ["open", count, ..] => {
+      packages = lift_named(edit items, number(count), step.trim_prefix("open "))
+      expect packages[0] is :package(_, _) and packages[0].copies_of(:unit(batch)) > 0
+      for package in packages { items.append(package.contents()) }
+      []
+    }
+    ["pull", count, "loose"] =>
+      units_in(lift_named(edit items, number(count), "{count} {batch.text}"))
+    ["pull", count, ..] =>
+      units_in(lift_named(edit items, number(count), step.trim_prefix("pull ")))
+    ["CHECK", ..] => []
+    else => panic("a worker can't follow this step")
+  }
+}
+
+fn lift_named(edit items: List<Item>, count: Int, description: Str) -> List<Item> {
+  sort = copy items.first_where(item => describe(count, item) == description)
+    else panic("a worker is sent for something that isn't lying there")
+  List.filled_by(count, _ => lift(edit items, sort))
+}
+
+fn units_in(items: [Item]) -> List<Batch> {
+  items
+    .flat_map(item => item.parts())
+    .filter_map(part => if part is :unit(batch) { batch } else { none })
+}
