@@ -2,6 +2,7 @@
 import server/scenarios { CommandResult, run_command, start_command, write_file }
 import ./model { Amount, Donation, Model, Place, Repacking }
 import ./model_items { Batch }
+import ./model_recalls { Notice, is_recalled, recall_sheet_for, unpadded }
 import ./model_worker { follow_pick_sheet }
 
 const pallets = """
@@ -205,23 +206,25 @@ test "a reader that goes away ends the tool with 141" with scenarios {
   })
 }
 
+type Notices = List<Notice> where it.size <= 3
+
 test "both sheets agree with a model that tracks every unit" (
   donations: List<Donation>,
   repackings: List<Repacking>,
-  is_recalled: [Bool; 3],
+  notices: Notices,
   beans: Amount,
   corn: Amount,
 ) with scenarios {
   model = Model(donations, repackings)
-  recalled = Batch.all.filter(batch => is_recalled[Int(batch)])
+  recalled = Batch.all.filter(batch => is_recalled(notices, batch))
   with_files(() => {
     write_file("stock", model.lines.join("\n"))
-    write_file("recalls", recalled.map(batch => batch.text).join("\n"))
+    write_file("recalls", notices.map(notice => notice.line).join("\n"))
     write_file("order", "{beans} beans\n{corn} corn")
     ran = run_command("stock -r recalls -o order")
     (pick_sheet, some(recall_sheet)) =
       ran.stdout.cut_text("RECALL SHEET") else panic("{ran.stderr}")
-    model.check_recall_sheet(recall_sheet, recalled)
+    expect unpadded("RECALL SHEET{recall_sheet}") == recall_sheet_for(model, notices)
 
     picked = follow_pick_sheet(model, pick_sheet)
     expect not picked.any(batch => recalled.has(batch))

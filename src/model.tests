@@ -1,6 +1,6 @@
 // A model of the warehouse that keeps every single unit and package apart, to check the printed
 // sheets against. It's written from the spec and NOTES.md, and shares no code with the program.
-import ./model_items { Batch, Item, describe, dig_out, sealed }
+import ./model_items { Batch, Item, describe, dig_out, sealed, units_in }
 
 pub type Few = Int where 1 <= it <= 3
 pub type Amount = Int where 1 <= it <= 40
@@ -45,16 +45,23 @@ fn pack_of(count: Few, batch: Batch) -> Item {
   sealed("pack", List.filled(count, Item.unit(batch)))
 }
 
+// Items that a line of the file brought or moved.
+pub data Trip { line: Int, route: Text, items: List<Item> }
+
 // `boxes` has what lies in the boxes labeled 0, 1 and 2, and `lines` the file that says so.
-pub type Model { pub readonly boxes: List<List<Item>>, pub readonly lines: List<Text> }
+pub type Model {
+  pub readonly boxes: List<List<Item>>,
+  pub readonly lines: List<Text> = [],
+  pub readonly trips: List<Trip> = [],
+}
 
 pub fn Model.new(donations: [Donation], repackings: [Repacking]) -> Model {
-  var model = Model { boxes: [[], [], []], lines: [] }
+  var model = Model { boxes: [[], [], []] }
   for place in 0..3 {
     model.lines.push("box {place} \{")
     for donation in donations.filter(each_one => each_one.place == place) {
       model.lines.push("{donation.count} {donation.thing.text()}")
-      model.boxes[place].append(List.filled(donation.count, donation.thing.item()))
+      model.set_down(List.filled(donation.count, donation.thing.item()), none, place)
     }
 
     model.lines.push("}")
@@ -95,13 +102,21 @@ fn Model.carry(edit self, most: Int, item: Item, from: Place, to: Place) {
   count = min(most, @copies(from, item))
   if from == to or count == 0 { return }
   @lines.push("move {describe(count, item)} from {from} to {to}")
-  @boxes[to].append(dig_out(edit @boxes[from], count, item))
+  items = dig_out(edit @boxes[from], count, item)
+  @set_down(items, from, to)
 }
 
 fn Model.carry_all(edit self, from: Place, to: Place) {
   if from == to { return }
   @lines.push("move all from {from} to {to}")
-  @boxes[to].append(replace(edit @boxes[from], []))
+  items = replace(edit @boxes[from], [])
+  @set_down(items, from, to)
+}
+
+fn Model.set_down(edit self, items: [Item], from: Place?, to: Place) {
+  route = if from is some(source) { "moved from box {source} to" } else { "arrived with" }
+  @trips.push(Trip { line: @lines.size, route: "{route} box {to}", items })
+  @boxes[to].extend(items)
 }
 
 fn Model.open(edit self, most: Int, package: Item, place: Place) {
@@ -120,47 +135,5 @@ pub fn Model.total(self, batch: Batch) -> Int {
   @boxes.sum(items => items.sum(item => item.copies_of(:unit(batch))))
 }
 
-pub fn number(word: Str) -> Int {
-  word.replace(",", "").to_int() else panic("a number is printed here")
-}
-
-pub fn batch_in(line: Str) -> Batch {
-  Batch.all.first_where(batch => line.contains(batch.text)) else panic("a lot is printed here")
-}
-
-// The boxes to tick, the lines on packaging and the trail each have to account for every unit.
-pub fn Model.check_recall_sheet(self, sheet: Str, recalled: [Batch]) {
-  var ticked = Map<(Int, Batch), Int>()
-  var packaged = Map<(Int, Batch), Int>()
-  var traced = Map<(Int, Batch), Int>()
-  var batch = Batch.beans_a, place = 0
-  for line in sheet.lines() {
-    match line.words().list() {
-      [_, "lot", _, "set", "aside", total, _] => {
-        batch = batch_in(line)
-        expect number(total) == @total(batch)
-      }
-      ["[", "]", count, "from", "box", label] => {
-        place = number(label)
-        ticked.get_or_insert((place, batch), 0) += number(count)
-      }
-      [count, "loose" | "in", ..] => packaged.get_or_insert((place, batch), 0) += number(count)
-      [_, count, "arrived", "with", "box", to] =>
-        traced.get_or_insert((number(to), batch), 0) += number(count)
-      [_, count, "moved", "from", "box", from, "to", "box", to] => {
-        traced.get_or_insert((number(from), batch), 0) -= number(count)
-        traced.get_or_insert((number(to), batch), 0) += number(count)
-      }
-      else => {}
-    }
-  }
-
-  for box in 0..3 {
-    for each_batch in Batch.all {
-      units = if recalled.has(each_batch) { @held(box, each_batch) } else { 0 }
-      for listed in [ticked, packaged, traced] {
-        expect (listed.get((box, each_batch)) else 0) == units
-      }
-    }
-  }
-}
+// The lots in a container, in the order in which a search would come to them.
+pub fn Model.lots_at(self, place: Int) -> List<Batch> { Set.of(units_in(@boxes[place])).keys() }

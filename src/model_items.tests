@@ -26,6 +26,12 @@ pub fn Item.parts(self) -> List<Item> { [self] + @contents().flat_map(inner => i
 
 pub fn Item.copies_of(self, wanted: Item) -> Int { @parts().count(part => part == wanted) }
 
+pub fn units_in(items: [Item]) -> List<Batch> {
+  items
+    .flat_map(item => item.parts())
+    .filter_map(part => if part is :unit(batch) { batch } else { none })
+}
+
 // Each sort of item and how many there are of it, in the order in which they first appear.
 pub fn sorts_in(items: [Item]) -> List<(Int, Item)> {
   var sorts = List<Item>()

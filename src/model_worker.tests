@@ -1,7 +1,7 @@
 // A worker who carries out the pick sheet in the model's warehouse, a line at a time from the top,
 // and can only lay hands on what's lying in the container at that moment.
-import ./model { Model, batch_in, number }
-import ./model_items { Batch, Item, describe, lift }
+import ./model { Model }
+import ./model_items { Batch, Item, describe, lift, units_in }
 
 // Returns the units that are picked.
 pub fn follow_pick_sheet(model: Model, sheet: Str) -> List<Batch> {
@@ -52,8 +52,10 @@ fn lift_named(edit items: List<Item>, count: Int, description: Str) -> List<Item
   List.filled_by(count, _ => lift(edit items, sort))
 }
 
-fn units_in(items: [Item]) -> List<Batch> {
-  items
-    .flat_map(item => item.parts())
-    .filter_map(part => if part is :unit(batch) { batch } else { none })
+fn number(word: Str) -> Int {
+  word.replace(",", "").to_int() else panic("a number is printed here")
+}
+
+fn batch_in(line: Str) -> Batch {
+  Batch.all.first_where(batch => line.contains(batch.text)) else panic("a lot is printed here")
 }
