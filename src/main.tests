@@ -1,6 +1,6 @@
 // These tests run the real main on a simulated machine.
 import server/scenarios { CommandResult, run_command, start_command, write_file }
-import ./model { Amount, Donation, Model, Place, Repacking }
+import ./model { Amount, History, Model, Place }
 import ./model_items { Batch }
 import ./model_recalls { Notice, is_recalled, recall_sheet_for, unpadded }
 import ./model_worker { follow_pick_sheet }
@@ -136,6 +136,18 @@ test "a lot that resembles a recalled one is usable, but both sheets flag it" wi
   })
 }
 
+test "both sheets say where a container stands, all the way out" with scenarios {
+  with_files(() => {
+    write_file("stock", "pallet P \{ crate C \{ box M \{ 1 beans lot A, 1 corn lot A } } }")
+    write_file("recalls", "beans lot A")
+    write_file("order", "1 corn")
+    sheets = run_command("stock -r recalls -o order").stdout
+    expect sheets.contains("\nFrom box M, in crate C, on pallet P\n")
+    expect sheets.contains("[ ] 1 from box M, in crate C, on pallet P\n")
+    expect sheets.contains("[ ] corn lot A at box M, in crate C, on pallet P (like beans lot A)\n")
+  })
+}
+
 test "every file of recalls counts" with scenarios {
   with_files(() => {
     expect run_command(each("pallets -r recalls -r empty", "pallets -r empty -r recalls"))
@@ -209,13 +221,12 @@ test "a reader that goes away ends the tool with 141" with scenarios {
 type Notices = List<Notice> where it.size <= 3
 
 test "both sheets agree with a model that tracks every unit" (
-  donations: List<Donation>,
-  repackings: List<Repacking>,
+  history: History,
   notices: Notices,
   beans: Amount,
   corn: Amount,
 ) with scenarios {
-  model = Model(donations, repackings)
+  model = Model(history)
   recalled = Batch.all.filter(batch => is_recalled(notices, batch))
   with_files(() => {
     write_file("stock", model.lines.join("\n"))
@@ -240,22 +251,21 @@ test "both sheets agree with a model that tracks every unit" (
 }
 
 test "moving one unit more than the model has is refused at that line" (
-  donations: List<Donation>,
-  repackings: List<Repacking>,
+  history: History,
   place: Place,
   batch: Batch,
 ) with scenarios {
-  model = Model(donations, repackings)
+  model = Model(history)
   held = model.held(place, batch)
   with_files(() => {
     write_file(
       "stock",
-      model.lines.join("\n") + "\nbox X\nmove {held + 1} {batch.text} from {place} to X",
+      model.lines.join("\n") + "\nbox X\nmove {held + 1} {batch.text} from {place.label} to X",
     )
     ran = run_command("stock -r empty")
     expect ran.exit_code == 1 and ran.stdout == ""
     expect ran.stderr.starts_with(
-      "stock:{model.lines.size + 2}:6: this needs {held + 1} {batch.text}, but by now box {place} has {held}"
+      "stock:{model.lines.size + 2}:6: this needs {held + 1} {batch.text}, but by now {place.title} has {held}"
     )
   })
 }

@@ -4,7 +4,14 @@ import ./model_items { Batch, Item, describe, dig_out, sealed, units_in }
 
 pub type Few = Int where 1 <= it <= 3
 pub type Amount = Int where 1 <= it <= 40
-pub type Place = Int where 0 <= it <= 2
+
+// The labeled containers, in the order in which they're described.
+pub table Place | label: Str | title: Str | holds_things: Str {
+  pallet        | "P"        | "pallet P" | "on"
+  crate         | "C"        | "crate C"  | "in"
+  box_1         | "1"        | "box 1"    | "in"
+  box_2         | "2"        | "box 2"    | "in"
+}
 
 pub type Thing =
   | unit(Batch)
@@ -21,6 +28,11 @@ pub type Repacking =
   | packages(Few, which: u8, Place, Place)
   | open(Few, which: u8, Place)
   | everything(Place, Place)
+  | put(Place, Place)
+  | take_out(Place, Place)
+
+// `nests` says of each container whether the next is described between its braces.
+pub data History { nests: [Bool; 3], donations: List<Donation>, repackings: List<Repacking> }
 
 fn Thing.text(self) -> Text {
   match self {
@@ -48,26 +60,31 @@ fn pack_of(count: Few, batch: Batch) -> Item {
 // Items that a line of the file brought or moved.
 pub data Trip { line: Int, route: Text, items: List<Item> }
 
-// `boxes` has what lies in the boxes labeled 0, 1 and 2, and `lines` the file that says so.
+// `lines` is the stock file that tells the history.
 pub type Model {
-  pub readonly boxes: List<List<Item>>,
+  contents: [List<Item>; 4] = [[], [], [], []],
+  outers: Map<Place, Place> = Map(),
   pub readonly lines: List<Text> = [],
   pub readonly trips: List<Trip> = [],
 }
 
-pub fn Model.new(donations: [Donation], repackings: [Repacking]) -> Model {
-  var model = Model { boxes: [[], [], []] }
-  for place in 0..3 {
-    model.lines.push("box {place} \{")
-    for donation in donations.filter(each_one => each_one.place == place) {
+pub fn Model.new(history: History) -> Model {
+  var model = Model {}
+  for at, place in Place.all {
+    model.lines.push("{place.title} \{")
+    for donation in history.donations.filter(each_one => each_one.place == place) {
       model.lines.push("{donation.count} {donation.thing.text()}")
       model.set_down(List.filled(donation.count, donation.thing.item()), none, place)
     }
 
-    model.lines.push("}")
+    if history.nests.get(at) == true {
+      model.outers[Place.all[at + 1]] = place
+    } else {
+      for _ in 0..=model.around(place).size { model.lines.push("}") }
+    }
   }
 
-  for donation in donations {
+  for donation in history.donations {
     var from = donation.place
     for to in donation.route {
       model.carry(1, donation.thing.item(), from, to)
@@ -75,7 +92,7 @@ pub fn Model.new(donations: [Donation], repackings: [Repacking]) -> Model {
     }
   }
 
-  for repacking in repackings { model.repack(repacking) }
+  for repacking in history.repackings { model.repack(repacking) }
   model
 }
 
@@ -90,50 +107,82 @@ fn Model.repack(edit self, repacking: Repacking) {
       @open(count, package, place)
     }
     :everything(from, to) => @carry_all(from, to)
+    :put(place, outer) => if @can_put(place, outer) {
+      @lines.push("put {place.label} {outer.holds_things} {outer.label}")
+      @outers[place] = outer
+    }
+    :take_out(place, outer) => if @around(place).has(outer) {
+      @lines.push("take {place.label} from {outer.label}")
+      _ = @outers.swap_remove(place)
+    }
   }
 }
 
 fn Model.package_at(self, place: Place, which: u8) -> Item? {
-  packages = @boxes[place].flat_map(item => item.parts()).filter(part => part is :package(_, _))
+  packages =
+    @contents[Int(place)].flat_map(item => item.parts()).filter(part => part is :package(_, _))
   if packages.is_empty() { none } else { packages[Int(which) % packages.size] }
 }
 
 fn Model.carry(edit self, most: Int, item: Item, from: Place, to: Place) {
   count = min(most, @copies(from, item))
   if from == to or count == 0 { return }
-  @lines.push("move {describe(count, item)} from {from} to {to}")
-  items = dig_out(edit @boxes[from], count, item)
+  @lines.push("move {describe(count, item)} from {from.label} to {to.label}")
+  items = dig_out(edit @contents[Int(from)], count, item)
   @set_down(items, from, to)
 }
 
 fn Model.carry_all(edit self, from: Place, to: Place) {
   if from == to { return }
-  @lines.push("move all from {from} to {to}")
-  items = replace(edit @boxes[from], [])
+  @lines.push("move all from {from.label} to {to.label}")
+  items = replace(edit @contents[Int(from)], [])
   @set_down(items, from, to)
+  for place in Place.all {
+    if @outers.get(place) == from and @can_put(place, to) { @outers[place] = to }
+  }
 }
 
 fn Model.set_down(edit self, items: [Item], from: Place?, to: Place) {
-  route = if from is some(source) { "moved from box {source} to" } else { "arrived with" }
-  @trips.push(Trip { line: @lines.size, route: "{route} box {to}", items })
-  @boxes[to].extend(items)
+  route = if from is some(source) { "moved from {source.title} to" } else { "arrived with" }
+  @trips.push(Trip { line: @lines.size, route: "{route} {to.title}", items })
+  @contents[Int(to)].extend(items)
 }
 
 fn Model.open(edit self, most: Int, package: Item, place: Place) {
   count = min(most, @copies(place, package))
-  @lines.push("open {describe(count, package)} in {place}")
-  for dug in dig_out(edit @boxes[place], count, package) { @boxes[place].append(dug.contents()) }
+  @lines.push("open {describe(count, package)} in {place.label}")
+  for dug in dig_out(edit @contents[Int(place)], count, package) {
+    @contents[Int(place)].append(dug.contents())
+  }
 }
 
-fn Model.copies(self, place: Int, item: Item) -> Int {
-  @boxes[place].sum(each_one => each_one.copies_of(item))
+fn Model.copies(self, place: Place, item: Item) -> Int {
+  @contents[Int(place)].sum(each_one => each_one.copies_of(item))
 }
 
-pub fn Model.held(self, place: Int, batch: Batch) -> Int { @copies(place, :unit(batch)) }
+pub fn Model.held(self, place: Place, batch: Batch) -> Int { @copies(place, :unit(batch)) }
 
 pub fn Model.total(self, batch: Batch) -> Int {
-  @boxes.sum(items => items.sum(item => item.copies_of(:unit(batch))))
+  @contents.sum(items => items.sum(item => item.copies_of(:unit(batch))))
 }
 
 // The lots in a container, in the order in which a search would come to them.
-pub fn Model.lots_at(self, place: Int) -> List<Batch> { Set.of(units_in(@boxes[place])).keys() }
+pub fn Model.lots_at(self, place: Place) -> List<Batch> {
+  Set.of(units_in(@contents[Int(place)])).keys()
+}
+
+pub fn Model.lying_at(self, place: Place) -> [Item] { @contents[Int(place)] }
+
+// The containers that this one is inside, from the nearest outward.
+fn Model.around(self, place: Place) -> List<Place> {
+  outer = @outers.get(place) else return []
+  [outer] + @around(outer)
+}
+
+fn Model.can_put(self, place: Place, outer: Place) -> Bool {
+  place != outer and not @around(outer).has(place)
+}
+
+pub fn Model.location(self, place: Place) -> Text {
+  place.title + @around(place).map(outer => ", {outer.holds_things} {outer.title}").join("")
+}

@@ -1,5 +1,5 @@
 // Recall notices, and the recall sheet that the model's warehouse should get for them.
-import ./model { Model }
+import ./model { Model, Place }
 import ./model_items { Batch, describe, sorts_in }
 
 // `code` is the lot code as a person might read it, so the last notice covers nothing but resembles
@@ -36,10 +36,10 @@ pub fn recall_sheet_for(model: Model, notices: [Notice]) -> List<Text> {
   if notices.is_empty() { return ["RECALL SHEET", "No lots are recalled."] }
 
   var sheet: List<Text> = ["RECALL SHEET"], flagged = List<Text>(), listed = Set<Batch>()
-  for place in 0..3 {
+  for place in Place.all {
     for batch in model.lots_at(place) {
       if resembled(notices, batch) is some(notice) {
-        flagged.push("[ ] {batch.text} at box {place} (like {notice.text()})")
+        flagged.push("[ ] {batch.text} at {model.location(place)} (like {notice.text()})")
       }
 
       if is_recalled(notices, batch) and listed.add(batch) { sheet.append(entry_for(model, batch)) }
@@ -62,10 +62,13 @@ fn entry_for(model: Model, batch: Batch) -> List<Text> {
   var lines: List<Text> = [
     "{batch.text}: set aside {model.total(batch).with_noun("unit", "units")}",
   ]
-  for place in 0..3 {
+  for place in Place.all {
     held = model.held(place, batch)
-    if held > 0 { lines.push("[ ] {held.with_commas()} from box {place}") }
-    for (count, item) in sorts_in(model.boxes[place]) {
+    if held > 0 {
+      lines.push("[ ] {held.with_commas()} from {model.location(place)}")
+    }
+
+    for (count, item) in sorts_in(model.lying_at(place)) {
       units = count * item.copies_of(:unit(batch))
       packaging = if item is :unit(_) { "loose" } else { "in {describe(count, item)}" }
       if units > 0 { lines.push("{units.with_commas()} {packaging}") }

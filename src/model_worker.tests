@@ -1,19 +1,21 @@
 // A worker who carries out the pick sheet in the model's warehouse, a line at a time from the top,
 // and can only lay hands on what's lying in the container at that moment.
-import ./model { Model }
+import ./model { Model, Place }
 import ./model_items { Batch, Item, describe, lift, units_in }
 
 // Returns the units that are picked.
 pub fn follow_pick_sheet(model: Model, sheet: Str) -> List<Batch> {
   sections = sheet.trim().split_text("\n\n").list()
   expect sections[0] == "PICK SHEET"
-  var picked = List<Batch>(), visited = Set<Int>()
+  var picked = List<Batch>(), visited = Set<Place>()
   for section in sections[1..sections.size - 1] {
     entries = section.split_text("\n  [ ] ").list()
-    place = number(entries[0].lines()[0].trim_prefix("From box "))
+    place = Place.all.first_where(
+      each_one => entries[0].lines()[0] == "From {model.location(each_one)}"
+    ) else panic("a worker is sent to where no container stands")
     expect visited.add(place)
 
-    var items = copy model.boxes[place], seen = Set<Batch>()
+    var items = copy model.lying_at(place), seen = Set<Batch>()
     for entry in entries[1..] {
       lines = entry.lines()
       batch = batch_in(lines[0])
