@@ -121,6 +121,21 @@ test "every package to open is printed, a case before the pack that's in it" wit
   })
 }
 
+test "there's a caution for each recalled lot in a container that's picked from" with scenarios {
+  heading = """
+    From pallet P1
+      CAUTION: don't pick beans lot B, which is recalled
+      CAUTION: don't pick corn lot A, which is recalled
+      [ ] 1 beans lot A
+    """
+
+  with_files(() => {
+    write_file("recalls", "corn lot A\nbeans lot B\nbeans lot C")
+    write_file("order", "1 beans")
+    expect run_command("pallets -r recalls -o order").stdout.contains(heading)
+  })
+}
+
 test "a lot that resembles a recalled one is usable, but both sheets flag it" with scenarios {
   with_files(() => {
     write_file("recalls", "beans lot A")
@@ -220,6 +235,16 @@ test "a reader that goes away ends the tool with 141" with scenarios {
 
 type Notices = List<Notice> where it.size <= 3
 
+fn summary_row(product: Str, ordered: Int, missing: Int, held_back: Int) -> Text {
+  row = "{product} {ordered} {ordered - missing}"
+  if missing == 0 { return row }
+  if held_back > 0 {
+    return "{row} SHORT by {missing} ({held_back.with_commas()} recalled)"
+  }
+
+  "{row} SHORT by {missing} ({if missing == ordered { "not" } else { "no more" }} in stock)"
+}
+
 test "both sheets agree with a model that tracks every unit" (
   history: History,
   notices: Notices,
@@ -237,15 +262,24 @@ test "both sheets agree with a model that tracks every unit" (
       ran.stdout.cut_text("RECALL SHEET") else panic("{ran.stderr}")
     expect unpadded("RECALL SHEET{recall_sheet}") == recall_sheet_for(model, notices)
 
-    picked = follow_pick_sheet(model, pick_sheet)
-    expect not picked.any(batch => recalled.has(batch))
+    picked = follow_pick_sheet(model, notices, pick_sheet)
+    expect not picked.any(((_, batch)) => recalled.has(batch))
+    var summary: List<Text> = ["Product Ordered Picked"]
     for (product, ordered) in [("beans", Int(beans)), ("corn", Int(corn))] {
-      clean = Batch.all
-        .filter(batch => batch.product == product and not recalled.has(batch))
-        .sum(batch => model.total(batch))
-      expect picked.count(batch => batch.product == product) == min(ordered, clean)
+      lots = Batch.all.filter(batch => batch.product == product)
+      var missing = ordered
+      for place in Place.all {
+        clean = lots.sum(batch => if recalled.has(batch) { 0 } else { model.held(place, batch) })
+        taken = picked.count(((from, batch)) => from == place and lots.has(batch))
+        expect taken == min(missing, clean)
+        missing -= taken
+      }
+
+      held_back = lots.sum(batch => if recalled.has(batch) { model.total(batch) } else { 0 })
+      summary.push(summary_row(product, ordered, missing, held_back))
     }
 
+    expect unpadded(pick_sheet).last_items(3) == summary
     expect ran.exit_code == if picked.size < beans + corn { 4 } else { 0 }
   })
 }

@@ -2,32 +2,51 @@
 // and can only lay hands on what's lying in the container at that moment.
 import ./model { Model, Place }
 import ./model_items { Batch, Item, describe, lift, units_in }
+import ./model_recalls { Notice, is_recalled, resembled }
 
-// Returns the units that are picked.
-pub fn follow_pick_sheet(model: Model, sheet: Str) -> List<Batch> {
+// Returns each unit that's picked, with the container that it came from.
+pub fn follow_pick_sheet(model: Model, notices: [Notice], sheet: Str) -> List<(Place, Batch)> {
   sections = sheet.trim().split_text("\n\n").list()
   expect sections[0] == "PICK SHEET"
-  var picked = List<Batch>(), visited = Set<Place>()
+  var picked = List<(Place, Batch)>(), visited = Set<Place>()
   for section in sections[1..sections.size - 1] {
     entries = section.split_text("\n  [ ] ").list()
-    place = Place.all.first_where(
-      each_one => entries[0].lines()[0] == "From {model.location(each_one)}"
-    ) else panic("a worker is sent to where no container stands")
-    expect visited.add(place)
+    heading = entries[0].lines()
+    place = Place.all.first_where(each_one => heading[0] == "From {model.location(each_one)}")
+      else panic("a worker is sent to where no container stands")
+    expect visited.add(place) and entries.size > 1
+    expect heading[1..].map(line => "{line.trim()}") == cautions_at(model, notices, place)
 
     var items = copy model.lying_at(place), seen = Set<Batch>()
     for entry in entries[1..] {
-      lines = entry.lines()
-      batch = batch_in(lines[0])
+      (batch, count) = follow_entry(edit items, notices, entry.lines())
       expect seen.add(batch)
-      units = lines[1..].flat_map(step => carry_out(edit items, step.trim(), batch))
-      expect lines[0] == "{units.size} {batch.text}"
-      expect units == List.filled(units.size, batch)
-      picked.extend(units)
+      picked.append(List.filled(count, (place, batch)))
     }
   }
 
   picked
+}
+
+fn cautions_at(model: Model, notices: [Notice], place: Place) -> List<Text> {
+  model.lots_at(place)
+    .filter(batch => is_recalled(notices, batch))
+    .map(batch => "CAUTION: don't pick {batch.text}, which is recalled")
+}
+
+// Returns the one lot that the entry's steps yield, and how many units of it.
+fn follow_entry(edit items: List<Item>, notices: [Notice], lines: [Str]) -> (Batch, Int) {
+  batch = batch_in(lines[0])
+  var first_step = 1
+  if resembled(notices, batch) is some(notice) {
+    expect lines[1].trim() == "CHECK first: this resembles {notice.text()}, which is recalled"
+    first_step = 2
+  }
+
+  units = lines[first_step..].flat_map(step => carry_out(edit items, step.trim(), batch))
+  expect lines[0] == "{units.size} {batch.text}"
+  expect units.size > 0 and units == List.filled(units.size, batch)
+  (batch, units.size)
 }
 
 // Returns the units that the step takes out of the container.
@@ -43,7 +62,6 @@ fn carry_out(edit items: List<Item>, step: Str, batch: Batch) -> List<Batch> {
       units_in(lift_named(edit items, number(count), "{count} {batch.text}"))
     ["pull", count, ..] =>
       units_in(lift_named(edit items, number(count), step.trim_prefix("pull ")))
-    ["CHECK", ..] => []
     else => panic("a worker can't follow this step")
   }
 }
