@@ -1,6 +1,6 @@
 // These tests run the real main on a simulated machine.
 import server/scenarios { CommandResult, run_command, start_command, write_file }
-import ./model { Amount, History, Model, Place }
+import ./model { Amount, History, Model, Place, Repacking }
 import ./model_items { Batch }
 import ./model_recalls { Notice, is_recalled, recall_sheet_for, unpadded }
 import ./model_worker { follow_pick_sheet }
@@ -204,6 +204,22 @@ test "a mistake in any file means that no sheet is printed" with scenarios {
   })
 }
 
+test "a mistake in a later file of recalls isn't passed over" with scenarios {
+  with_files(() => {
+    write_file("bad", "lot\n")
+    expect run_command("pallets -r recalls -r bad")
+      == refused(1, "bad:1:4: expected a lot code, but found the end of the line\n  lot\n     ^")
+  })
+}
+
+test "two files that happen to say the same are both applied" with scenarios {
+  with_files(() => {
+    for name in ["monday", "tuesday"] { write_file(name, "move 2 beans lot B from P1 to P2") }
+    expect run_command("pallets monday tuesday -r recalls").stdout
+      .contains("[ ] 4 from pallet P2\n")
+  })
+}
+
 test "files are UTF-8, and may come from Windows" with scenarios {
   with_files(() => {
     write_file("windows", "\u{feff}beans lot B\r\nlot Z\r\n")
@@ -301,6 +317,22 @@ test "moving one unit more than the model has is refused at that line" (
     expect ran.stderr.starts_with(
       "stock:{model.lines.size + 2}:6: this needs {held + 1} {batch.text}, but by now {place.title} has {held}"
     )
+  })
+}
+
+test "any line that the model can't carry out is refused at that line" (
+  history: History,
+  repacking: Repacking,
+) with scenarios {
+  model = Model(history)
+  line = model.impossible_line(repacking) else return
+  with_files(() => {
+    write_file("stock", (model.lines + [line, "box X"]).join("\n"))
+    write_file("order", "1 beans")
+    ran = run_command("stock -r recalls -o order")
+    expect ran.exit_code == 1 and ran.stdout == ""
+    expect ran.stderr.starts_with("stock:{model.lines.size + 1}:")
+    expect ran.stderr.lines()[1] == "  {line}"
   })
 }
 

@@ -118,6 +118,27 @@ fn Model.repack(edit self, repacking: Repacking) {
   }
 }
 
+// Returns a line that goes just beyond what can be done now, if there's one of this form.
+pub fn Model.impossible_line(self, repacking: Repacking) -> Text? {
+  match repacking {
+    :units(_, batch, from, to) =>
+      "move {@one_too_many(from, :unit(batch))} from {from.label} to {to.label}"
+    :packages(_, which, from, to) =>
+      "move {@one_too_many(from, try @package_at(from, which))} from {from.label} to {to.label}"
+    :open(_, which, place) =>
+      "open {@one_too_many(place, try @package_at(place, which))} in {place.label}"
+    :everything(place, _) => "move all from {place.label} to {place.label}"
+    :put(place, outer) if not @can_put(place, outer) => "put {place.label} in {outer.label}"
+    :take_out(place, outer) if not @around(place).has(outer) =>
+      "take {place.label} from {outer.label}"
+    :put(_, _) | :take_out(_, _) => none
+  }
+}
+
+fn Model.one_too_many(self, place: Place, item: Item) -> Text {
+  describe(@copies(place, item) + 1, item)
+}
+
 fn Model.package_at(self, place: Place, which: u8) -> Item? {
   packages =
     @contents[Int(place)].flat_map(item => item.parts()).filter(part => part is :package(_, _))

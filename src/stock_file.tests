@@ -44,6 +44,32 @@ test "descriptions that are malformed or contradict each other are refused" {
   expect outcome(["pallet P1 }"]) == "f1:1:11: expected the end of the line, but found `}`"
 }
 
+test "a stated total is checked wherever it stands, whether it's too high or too low" {
+  stated = each(5, 6, 7)
+  (before, after) = each(
+    ("box A \{ 9 corn lot A }\nbox B \{ 6 corn lot A } = ", ""),
+    ("box A \{ 9 corn lot A,\nbox B \{ 6 corn lot A } = ", " }"),
+    ("box A \{\nbox B \{ 1 corn lot A, box C \{ 5 corn lot A } } = ", " }"),
+    ("box A \{\n2 packs of 3 corn lot A = ", " }"),
+    ("box A \{ 9 cases \{\n2 packs of 3 corn lot A = ", " } }"),
+    ("box A \{ 9 packs of 3 corn lot A, box B }\nmove 2 packs of 3 corn lot A = ", " from A to B"),
+  )
+
+  result = outcome(["{before}{stated}{after}"])
+  if stated == 6 {
+    expect result == outcome([before.trim_suffix("= ") + after]) and result.starts_with("box ")
+  } else {
+    column = before.lines()[1].size + 1
+    expect result == "f1:2:{column}: the total is given as {stated}, but the counts come to 6"
+  }
+}
+
+test "a line has one statement, and a word in quotes is never a keyword" {
+  expect outcome(["box A box B"]) == "f1:1:7: expected the end of the line, but found `box`"
+  expect outcome(["box A\nbox B\nput A \"in\" B"])
+    == "f1:3:7: expected `in` or `on`, but found `\"in\"`"
+}
+
 test "the stock as a whole has to be countable" {
   expect outcome(["box A \{ 9223372036854775807 corn lot A }", "box B \{ 1 corn lot B }"])
     .starts_with("f2:1:9: this makes more than")

@@ -27,4 +27,11 @@ test "what could hide or change a name is refused" {
   expect first_mistake("\" \"").starts_with("f:1:1: a name can't be blank")
 }
 
+test "an invisible letter is refused, and so is any line break that a comment could hide" {
+  expect first_mistake("B\u{3164}1").starts_with("f:1:2: remove the unprintable character U+3164")
+  line_break = each("\u{b}", "\u{c}", "\u{85}", "\u{2028}", "\u{2029}")
+  expect first_mistake("# recalls{line_break}lot B")
+    .starts_with("f:1:10: lines have to end with LF")
+}
+
 test "any text is split or refused, without a panic" (text: Text) { _ = first_mistake(text) }

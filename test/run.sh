@@ -31,6 +31,12 @@ expect_text err 'recalls:1:1: expected'
 expect_exit 2 "$PROGRAM" missing --recalls recalls
 expect_text err 'no such file or folder'
 
+# Sheets that were cut off mustn't pass for whole ones.
+if [ -c /dev/full ]; then
+  expect_exit 3 sh -c '"$PROGRAM" stock --recalls recalls > /dev/full'
+  expect_text err 'the sheets are incomplete'
+fi
+
 expect_exit 0 "$PROGRAM" --help
 expect_text out usage
 
