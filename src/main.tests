@@ -105,6 +105,25 @@ test "the pick sheet comes first, and a short order has its own exit code" with 
   })
 }
 
+test "large counts are printed in full on both sheets" with scenarios {
+  with_files(() => {
+    write_file("stock", "pallet P \{ 2000 cases of \{ 1000 beans lot B, 1000 corn lot C } }")
+    write_file("order", "1234567 corn")
+    expect unpadded(run_command("stock -r recalls -o order").stdout)[3..13] == [
+      "[ ] 1,234,567 corn lot C",
+      "open 1235 cases of \{ 1000 beans lot B, 1000 corn lot C }",
+      "pull 1234567 loose",
+      "Product Ordered Picked",
+      "corn 1,234,567 1,234,567",
+      "RECALL SHEET",
+      "beans lot B: set aside 2,000,000 units",
+      "[ ] 2,000,000 from pallet P",
+      "2,000,000 in 2000 cases of \{ 1000 beans lot B, 1000 corn lot C }",
+      "Trail:",
+    ]
+  })
+}
+
 test "every package to open is printed, a case before the pack that's in it" with scenarios {
   entry = """
       [ ] 31 beans lot A

@@ -38,6 +38,36 @@ test "what's written reads back the same" {
   expect stack_text(parsed(text)) == text
 }
 
+test "each kind of package keeps its name" {
+  (one, several) = each(
+    ("pallet", "pallets"),
+    ("box", "boxes"),
+    ("case", "cases"),
+    ("pack", "packs"),
+    ("bag", "bags"),
+    ("carton", "cartons"),
+    ("crate", "crates"),
+    ("tray", "trays"),
+  )
+
+  text = "2 {several} of 1 {one} of 3 \"{one}\" lot A"
+  expect stack_text(parsed(text)) == text
+}
+
+// A worker or a later file has only the printed name to tell one lot from another.
+test "any name that's accepted is written so that it reads back the same" (name: Text) {
+  for text in ["1 \"{name}\" lot A", "1 beans lot \"{name}\""] {
+    stack = parsed(text) catch _ { continue }
+    expect parsed(stack_text(stack)) == stack
+  }
+}
+
+test "a name with punctuation of the notation in it is quoted" {
+  mark = each("\{", "}", ",", "=", "#", " ")
+  text = "1 \"a{mark}b\" lot \"A{mark}B\""
+  expect stack_text(parsed(text)) == text
+}
+
 test "malformed goods are refused" {
   expect refusal("0 beans lot A") == "f:1:1: a count has to be at least 1"
   expect refusal("-1 beans lot A") == "f:1:1: expected a count, but found `-1`"
