@@ -4,11 +4,31 @@ import ./goods { Count, Goods, Lot, Stack, units_among, units_in }
 
 pub data TooFew { available: Int }
 
+// How many of `goods` a worker can lay hands on without opening anything.
+pub spec fn lying(stacks: [Stack], goods: Goods) -> Int {
+  stacks.sum(stack => if stack.goods == goods { stack.count } else { 0 })
+}
+
+// How many more of `goods` are lying there once `packages` are opened. It's negative for the
+// packages themselves.
+pub spec fn gain_by_opening(packages: Stack, goods: Goods) -> Int {
+  contents_of(packages, goods) - if packages.goods == goods { packages.count } else { 0 }
+}
+
+spec fn contents_of(packages: Stack, goods: Goods) -> Int {
+  if packages.goods is :package(_, inner) { packages.count * lying(inner, goods) } else { 0 }
+}
+
 // Adds to the stack of the same goods, if there is one.
 pub fn add(edit stacks: List<Stack>, take added: Stack) {
   claim every lot: Lot {
     units_among(stacks, lot)
       == units_among(old stacks, lot) + added.count * units_in(added.goods, lot)
+  }
+
+  claim every goods: Goods {
+    lying(stacks, goods)
+      == lying(old stacks, goods) + if added.goods == goods { added.count } else { 0 }
   }
 
   if stacks.find_where(stack => stack.goods == added.goods) is some(at) {
@@ -34,6 +54,10 @@ pub fn remove(edit stacks: List<Stack>, at: Size, count: Count) -> Stack {
     units_among(stacks, lot) == units_among(old stacks, lot) - count * units_in(result.goods, lot)
   }
 
+  claim every goods: Goods {
+    lying(stacks, goods) == lying(old stacks, goods) - if result.goods == goods { count } else { 0 }
+  }
+
   if count == stacks[at].count { return stacks.remove(at) }
   stacks[at].count -= count
   Stack { count, goods: stacks[at].goods }
@@ -46,11 +70,19 @@ pub fn unpack(edit stacks: List<Stack>, packages: Stack) {
       == units_among(old stacks, lot) + packages.count * units_in(packages.goods, lot)
   }
 
+  claim every goods: Goods {
+    lying(stacks, goods) == lying(old stacks, goods) + contents_of(packages, goods)
+  }
+
   :package(_, inner) = packages.goods else panic("only a package can be opened")
   for at, stack in inner {
     invariant every lot: Lot {
       units_among(stacks, lot)
         == units_among(old stacks, lot) + packages.count * units_among(inner[..at], lot)
+    }
+
+    invariant every goods: Goods {
+      lying(stacks, goods) == lying(old stacks, goods) + packages.count * lying(inner[..at], goods)
     }
 
     add(edit stacks, Stack { count: packages.count * stack.count, goods: stack.goods })
@@ -78,6 +110,10 @@ pub fn count_in(goods: Goods, wanted: Goods) -> Int {
 // opened. It chooses the packages that hold the fewest, and opens no more of them than it has to.
 pub fn open_toward(edit stacks: List<Stack>, wanted: Goods, needed: Count) -> Stack {
   claim every lot: Lot { units_among(stacks, lot) == units_among(old stacks, lot) }
+  claim result.goods is :package(_, _) and result.count <= lying(old stacks, result.goods)
+  claim every goods: Goods {
+    lying(stacks, goods) == lying(old stacks, goods) + gain_by_opening(result, goods)
+  }
 
   var best: (Size, Int)? = none
   for at, stack in stacks {

@@ -1,7 +1,7 @@
 // Turns the units that are allocated to an order into packages for a worker to open and pull.
 import ./goods { Count, Goods, Lot, Stack, units_among, units_in }
 import ./order { Order, allocate }
-import ./packing
+import ./packing { gain_by_opening, lying }
 import ./recalls { Recalls, is_recalled }
 import ./stock { Holding, Stock }
 
@@ -20,8 +20,20 @@ pub fn plan(stock: Stock, order: Order, recalls: Recalls) -> List<Pick> {
     }
   }
 
+  // A worker who takes the picks in turn finds each thing to open or pull lying in the container.
+  claim every at, pick in result { can_follow(stock, result[..at], pick) }
+
   var contents = copy stock.contents, picks = List<Pick>()
   for share in allocate(stock, order, recalls) {
+    invariant contents.size == stock.contents.size
+    invariant every container, stacks in contents {
+      every goods: Goods {
+        lying(stacks, goods) == lying_after(stock, picks, container, goods)
+      }
+    }
+
+    invariant every at, pick in picks { can_follow(stock, picks[..at], pick) }
+
     picks.push(pull(edit contents[share.container], share))
   }
 
@@ -35,6 +47,42 @@ pub spec fn is_exact(pick: Pick) -> Bool {
   }
 }
 
+// Says whether a worker who has finished the `earlier` picks can open each of this one's packages
+// in turn, and then pull all of its stacks.
+pub spec fn can_follow(stock: Stock, earlier: [Pick], pick: Pick) -> Bool {
+  container = pick.share.container
+  can_open = every step, packages in pick.opened {
+    packages.goods is :package(_, _)
+      and packages.count
+        <= lying_after(stock, earlier, container, packages.goods)
+          + gain(pick.opened[..step], packages.goods)
+  }
+
+  can_open and every goods: Goods {
+    lying(pick.pulled, goods)
+      <= lying_after(stock, earlier, container, goods) + gain(pick.opened, goods)
+  }
+}
+
+// How many of `goods` are lying in a container once `picks` are finished.
+pub spec fn lying_after(stock: Stock, picks: [Pick], container: Int, goods: Goods) -> Int {
+  at_first = if 0 <= container < stock.contents.size {
+    lying(stock.contents[container], goods)
+  } else {
+    0
+  }
+
+  at_first + picks.sum(pick => if pick.share.container == container {
+    gain(pick.opened, goods) - lying(pick.pulled, goods)
+  } else {
+    0
+  })
+}
+
+pub spec fn gain(opened: [Stack], goods: Goods) -> Int {
+  opened.sum(packages => gain_by_opening(packages, goods))
+}
+
 // Pulls the largest whole packages that fit, and opens one only when nothing that's left does.
 fn pull(edit stacks: List<Stack>, share: Holding) -> Pick {
   claim result.share == share and is_exact(result)
@@ -42,10 +90,31 @@ fn pull(edit stacks: List<Stack>, share: Holding) -> Pick {
     units_among(stacks, lot) + units_among(result.pulled, lot) == units_among(old stacks, lot)
   }
 
+  claim every step, packages in result.opened {
+    packages.goods is :package(_, _)
+      and packages.count
+        <= lying(old stacks, packages.goods) + gain(result.opened[..step], packages.goods)
+  }
+
+  claim every goods: Goods {
+    lying(stacks, goods) + lying(result.pulled, goods)
+      == lying(old stacks, goods) + gain(result.opened, goods)
+  }
+
   var opened = List<Stack>(), pulled = List<Stack>(), needed: Int = share.units
   while needed > 0 {
     invariant every lot: Lot {
       units_among(pulled, lot) == if lot == share.lot { share.units - needed } else { 0 }
+    }
+
+    invariant every goods: Goods {
+      lying(stacks, goods) + lying(pulled, goods) == lying(old stacks, goods) + gain(opened, goods)
+    }
+
+    invariant every step, packages in opened {
+      packages.goods is :package(_, _)
+        and packages.count
+          <= lying(old stacks, packages.goods) + gain(opened[..step], packages.goods)
     }
 
     if largest_to_pull(stacks, share.lot, needed) is some((at, each_holds)) {
