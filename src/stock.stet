@@ -29,6 +29,13 @@ pub fn Stock.add_container(edit self) -> ContainerId {
 
 // Adds donated goods. The whole stock has to fit in an Int, since it could all go into one box.
 pub fn Stock.receive(edit self, into: ContainerId, stack: Stack) {
+  claim if fails { self == old self }
+  claim if succeeds {
+    every lot: Lot {
+      @units(lot) == (old self).units(lot) + units_among([stack], lot)
+    }
+  }
+
   claim if succeeds {
     every container: Int, lot: Lot {
       @units_at(container, lot)
@@ -45,6 +52,7 @@ pub fn Stock.receive(edit self, into: ContainerId, stack: Stack) {
 pub fn Stock.move(edit self, from: ContainerId, to: ContainerId, stack: Stack) {
   require from != to
   claim every lot: Lot { @units(lot) == (old self).units(lot) }
+  claim if fails { self == old self }
   claim if stack.goods is :unit(lot) { fails == ((old self).units_at(from, lot) < stack.count) }
   claim if succeeds {
     every container: Int, lot: Lot {
@@ -61,6 +69,7 @@ pub fn Stock.move(edit self, from: ContainerId, to: ContainerId, stack: Stack) {
 // Returns what was moved.
 pub fn Stock.move_all(edit self, from: ContainerId, to: ContainerId) -> List<Stack> {
   require from != to
+  claim result == (old @contents)[from]
   claim every lot: Lot { @units(lot) == (old self).units(lot) }
   claim every container: Int, lot: Lot {
     @units_at(container, lot)

@@ -1,6 +1,6 @@
 // The labeled containers: what they're called, where they stand, what they hold and how it got
 // there.
-import ./goods { Kind, Stack }
+import ./goods { Kind, Lot, Stack, units_among }
 import ./notation { code_text }
 import ./stock { ContainerId, Stock }
 
@@ -18,6 +18,27 @@ pub type Warehouse {
   pub readonly history: List<Transfer> = [],
   by_label: Map<Text, ContainerId> = Map(),
   inner: List<Set<ContainerId>> = [],  // For each container, those whose `outer` it is.
+}
+  // The stock of each lot is what was donated, whatever has been done with it since.
+  claim every lot: Lot { @stock.units(lot) == donated(@history, lot) }
+
+  // The history accounts for every unit in every container, so a trail has no gaps.
+  claim every container: Int, lot: Lot {
+    @stock.units_at(container, lot) == traced_to(@history, container, lot)
+  }
+
+spec fn donated(history: [Transfer], lot: Lot) -> Int {
+  history.sum(transfer => if transfer.from is none { units_among(transfer.stacks, lot) } else { 0 })
+}
+
+// The units that went into a container, less those that came out.
+spec fn traced_to(history: [Transfer], container: Int, lot: Lot) -> Int {
+  history.sum(transfer => {
+    units = units_among(transfer.stacks, lot)
+    went_in = if transfer.to == container { units } else { 0 }
+    came_out = if transfer.from is some(from) and from == container { units } else { 0 }
+    went_in - came_out
+  })
 }
 
 pub fn Warehouse.new() -> Warehouse { Warehouse {} }
@@ -47,6 +68,8 @@ pub fn Warehouse.move(edit self, from: ContainerId, to: ContainerId, stack: Stac
 
 // Labeled containers go along with the goods, except for one that `to` is, or is inside.
 pub fn Warehouse.move_all(edit self, from: ContainerId, to: ContainerId, source: Source) {
+  claim every lot: Lot { @stock.units(lot) == (old @stock).units(lot) }
+
   stacks = @stock.move_all(from, to)
   @history.push(Transfer { source, from, to, stacks })
   for id in @inner[from].keys() { _ = @put(id, to) }
