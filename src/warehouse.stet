@@ -18,6 +18,7 @@ pub type Warehouse {
   pub readonly history: List<Transfer> = [],
   by_label: Map<Text, ContainerId> = Map(),
   inner: List<Set<ContainerId>> = [],  // For each container, those whose `outer` it is.
+  levels: ProofOnly<List<Level>> = proof_only([]),  // For each container, at least its depth.
 }
   // The stock of each lot is what was donated, whatever has been done with it since.
   claim every lot: Lot { @stock.units(lot) == donated(@history, lot) }
@@ -26,6 +27,45 @@ pub type Warehouse {
   claim every container: Int, lot: Lot {
     @stock.units_at(container, lot) == traced_to(@history, container, lot)
   }
+
+  // Each container has its own contents, and its label leads to it and to no other.
+  claim @stock.contents.size == @containers.size and @inner.size == @containers.size
+  claim every id, container in @containers { @by_label.get(container.label) == id }
+  claim every label, id in @by_label { id < @containers.size and @containers[id].label == label }
+
+  // `inner` is never stale, so `move all` goes by where the containers stand now.
+  claim every outer, ids in @inner {
+    every id in ids { id < @containers.size and @containers[id].outer == outer }
+  }
+
+  claim every id, container in @containers {
+    if container.outer is some(outer) { outer < @inner.size and @inner[outer].has(id) }
+  }
+
+  // No container is inside itself, since each has a higher level than the one that it's in.
+  claim @levels.size == @containers.size and are_levels(@levels, @containers)
+
+spec data Level { depth: Int }
+
+spec fn are_levels(levels: [Level], containers: [Container]) -> Bool {
+  every id, container in containers {
+    id < levels.size
+      and levels[id].depth >= 0
+      and if container.outer is some(outer) {
+        outer < containers.size and outer < levels.size and levels[outer].depth < levels[id].depth
+      }
+  }
+}
+
+// What `is_within` works out. It compares levels only so that it ends for any arguments.
+spec fn is_inside(levels: [Level], containers: [Container], id: Int, other: Int) -> Bool {
+  decreases max(levels.get(id)?.depth else 0, 0)
+
+  if id == other { return true }
+  outer = containers.get(id)?.outer else return false
+  0 <= (levels.get(outer)?.depth else 0) < (levels.get(id)?.depth else 0)
+    and is_inside(levels, containers, outer, other)
+}
 
 spec fn donated(history: [Transfer], lot: Lot) -> Int {
   history.sum(transfer => if transfer.from is none { units_among(transfer.stacks, lot) } else { 0 })
@@ -47,11 +87,16 @@ pub fn Warehouse.find(self, label: Str) -> ContainerId? { try @by_label.get(labe
 
 pub fn Warehouse.add_container(edit self, take container: Container) -> ContainerId {
   require not @by_label.has(container.label)
+  require if container.outer is some(outer) { outer < @containers.size } else { true }
 
   id = @stock.add_container()
   @by_label[container.label] = id
   @inner.push(Set())
   if container.outer is some(outer) { _ = @inner[outer].add(id) }
+  @levels = proof_only(
+    @levels
+      + [Level { depth: if container.outer is some(outer) { @levels[outer].depth + 1 } else { 0 } }]
+  )
   @containers.push(container)
   id
 }
@@ -78,21 +123,50 @@ pub fn Warehouse.move_all(edit self, from: ContainerId, to: ContainerId, source:
 // Puts a labeled container in another, with all that it holds. Returns false, and leaves it where
 // it is, if that would put it inside itself.
 pub fn Warehouse.put(edit self, id: ContainerId, outer: ContainerId) -> Bool {
+  claim result == not is_inside(old @levels, old @containers, outer, id)
+  claim every other, container in old @containers {
+    @containers[other]
+      == if result and other == id { Container { ..container, outer } } else { container }
+  }
+
   if @is_within(outer, id) { return false }
+
+  // It and all that's inside it rise above the level of its new place.
+  spec raised = range_list(0, @levels.size).map(each => Level {
+    depth: @levels[each].depth
+      + if is_inside(@levels, @containers, each, id) { @levels[outer].depth + 1 } else { 0 },
+  })
+
   @set_apart(id)
+  @levels = proof_only(raised)
   _ = @inner[outer].add(id)
   @containers[id].outer = outer
   true
 }
 
 pub fn Warehouse.set_apart(edit self, id: ContainerId) {
+  claim every other, container in old @containers {
+    @containers[other]
+      == if other == id { Container { ..container, outer: none } } else { container }
+  }
+
   if @containers[id].outer.take() is some(outer) { _ = @inner[outer].swap_remove(id) }
 }
 
 // Says whether `id` is `other`, or is inside it at any depth.
 pub fn Warehouse.is_within(self, id: ContainerId, other: ContainerId) -> Bool {
+  claim result == is_inside(@levels, @containers, id, other)
+  claim terminates
+
   var at = id
-  while at != other { at = @containers[at].outer else return false }
+  while at != other {
+    invariant is_inside(@levels, @containers, at, other)
+      == is_inside(@levels, @containers, id, other)
+    decreases @levels.get(at)?.depth else 0
+
+    at = @containers[at].outer else return false
+  }
+
   true
 }
 
