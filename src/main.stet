@@ -27,6 +27,18 @@ Options is cli.Cli {
 // Each case holds the message for the user.
 type Failure = mistake(Text) | unreadable(Text) | output_lost(Text)
 
+// No sheet is printed once any file has been found unreadable, malformed or contradictory.
+claim before io.with_stdout(_) {
+  io.read never failed
+    and syntax.decode never failed
+    and stock_file.apply never failed
+    and recalls.parse never failed
+    and order.add_lines never failed
+}
+
+// The only other output is the text for --help.
+claim never uses Stdout except [io.with_stdout, cli.read, cli.report]
+
 fn read_text(file: cli.File) -> Text {
   bytes = io.read(file.path()) catch e { fail Failure.unreadable(e.unquoted()) }
   syntax.decode(bytes) catch e { fail shown(e, file, syntax.without_bom(bytes).utf8_lossy()) }
@@ -61,6 +73,12 @@ fn read_warehouse(files: [cli.File]) -> Warehouse {
 }
 
 fn read_recalls(files: [cli.File]) -> Recalls {
+  // No file's recalls are dropped.
+  claim if succeeds {
+    recalls.parse.calls.size == files.size
+      and every recalls.parse(_) returned parsed { result.listed.has_all(parsed.listed) }
+  }
+
   var listed = Set<Recall>()
   for file in files {
     text = read_text(file)
@@ -81,6 +99,11 @@ fn read_order(files: [cli.File]) -> Order {
 }
 
 fn run(options: Options) -> u8 {
+  // The picks are planned against the recalls that were read.
+  claim before picking.plan(_, _, against) {
+    last read_recalls returned read and identical(read, against)
+  }
+
   warehouse = read_warehouse(options.stock)
   recalled = read_recalls(options.recalls)
   var sheets = "", is_short = false

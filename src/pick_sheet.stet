@@ -2,7 +2,7 @@
 import unicode
 import ./goods { Lot }
 import ./notation { lot_text, product_text, stack_text }
-import ./order { Order }
+import ./order { Order, units_of_product }
 import ./picking { Pick }
 import ./recalls { Recall, Recalls, locate }
 import ./stock { Holding }
@@ -30,6 +30,10 @@ pub fn write(warehouse: Warehouse, order: Order, recalls: Recalls, picks: [Pick]
 }
 
 pub fn is_short(order: Order, picks: [Pick]) -> Bool {
+  claim result == any product, ordered in order {
+    units_of_product(picks.map(pick => pick.share), product) < ordered
+  }
+
   picked = units_by_product(picks.map(pick => pick.share))
   order.any((product, ordered) => (picked.get(product) else 0) < ordered)
 }
@@ -73,6 +77,10 @@ fn summary(order: Order, picks: [Pick], recalled: [Holding]) -> Text {
 }
 
 fn units_by_product(holdings: [Holding]) -> Map<Text, Int> {
+  claim every product: Text {
+    (result.get(product) else 0) == units_of_product(holdings, product)
+  }
+
   var units = Map<Text, Int>()
   for held in holdings { units.get_or_insert(held.lot.product, 0) += held.units }
   units
