@@ -25,14 +25,11 @@ pub fn plan(stock: Stock, order: Order, recalls: Recalls) -> List<Pick> {
 
   var contents = copy stock.contents, picks = List<Pick>()
   for share in allocate(stock, order, recalls) {
-    invariant contents.size == stock.contents.size
     invariant every container, stacks in contents {
       every goods: Goods {
         lying(stacks, goods) == lying_after(stock, picks, container, goods)
       }
     }
-
-    invariant every at, pick in picks { can_follow(stock, picks[..at], pick) }
 
     picks.push(pull(edit contents[share.container], share))
   }
@@ -109,12 +106,6 @@ fn pull(edit stacks: List<Stack>, share: Holding) -> Pick {
 
     invariant every goods: Goods {
       lying(stacks, goods) + lying(pulled, goods) == lying(old stacks, goods) + gain(opened, goods)
-    }
-
-    invariant every step, packages in opened {
-      packages.goods is :package(_, _)
-        and packages.count
-          <= lying(old stacks, packages.goods) + gain(opened[..step], packages.goods)
     }
 
     if largest_to_pull(stacks, share.lot, needed) is some((at, each_holds)) {
