@@ -8,6 +8,8 @@
   package, but can't change how many units of a lot are in a labeled container.
 - **Is a lot that's spelled almost like a recalled one recalled?** We say no, so that clean stock
   stays usable, and flag it on both sheets for a person to check.
+- **Should B-007 be flagged when B-7 is recalled?** Today it isn't. Only zeros at the very start of
+  a code are ignored, as in 0042 and 42.
 - **Which clean stock goes first?** The spec has no dates, so it's the container described first.
 
 ## Rules that must always hold
@@ -29,7 +31,9 @@
 - The trail follows goods between labeled containers. `put` and `take` only show in the location.
 - A pick uses the largest whole packages that fit, and opens the smallest for the rest. A package
   with more than one lot is never pulled whole.
-- The pick sheet warns of recalled goods that are directly in a container that's picked from.
+- A container's steps can be carried out from the top. Each finds its package or units lying there.
+- Both sheets give a container's place along with every container that it's inside.
+- The pick sheet warns of each recalled lot that's directly in a container that's picked from.
 - A label can be described only once, and before it's used. A stock file can't be named twice, nor
   a product twice in an order.
 - A package with no label can't be empty, or hold a labeled container.

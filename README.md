@@ -80,16 +80,40 @@ To move goods from a crate that's on a pallet, name the crate.
 ## What's proved
 These hold for any stock, order and recalls, once they've been read:
 - A container's count of each lot is its packing multiplied out, at every depth.
-- No repacking line changes the total of any lot. A move takes from one container just what it adds
-  to the other, and a move of single units is refused for lack of stock only if there are too few.
+- No repacking line changes the total of any lot, so the stock is always just what was donated. A
+  move takes from one container just what it adds to the other, and a move of single units is
+  refused for lack of stock only if there are too few.
+- The recorded arrivals and moves, from which trails are printed, add up to what each container has
+  of each lot.
+- No two containers have the same label, and none is ever inside itself.
 - The search for recalled goods finds every unit of a recalled lot, in the container that has it,
   and no clean unit.
 - What's chosen for pulling has no recalled unit, even inside a whole package. Each pick pulls
   exactly its count, all of one lot.
 - The picks never take more of a lot than their container has. Each product gets what was ordered,
-  or else all of its clean stock.
+  or else all of its clean stock, and the order counts as short just when some product got less.
+- The planned steps can be carried out in order. Whatever is to be opened or pulled is lying in its
+  container by then, and isn't still sealed in something else.
+
+And of the command as a whole:
+- No sheet is printed after a file couldn't be read, or a mistake was found in one.
+- The picks are planned against all the recalls that were read, however many files they're in.
+
+The proofs begin after the text is parsed, and end before the sheets are written as text. They're
+about runs that finish, and don't rule out a crash. They take the packaging as recorded, which is a
+guess if a volunteer opened a package and no line says which (see NOTES.md).
 
 ## What's only tested
-Reading the files, the errors, which container stands in which, which packages get opened, the
-trail, the warnings about similar lots, and the text of both sheets. The printed sheets are compared
-with a model that tracks every unit. That counts fit in 64 bits is checked as they're read.
+- Reading the files, finding their mistakes, and the messages and exit codes.
+- Which container stands in which, and when a move or an `open` of sealed packages is refused.
+- Which containers are picked from first, and which packages get opened or pulled whole.
+- The text of both sheets, including the order of the printed steps, the locations, the trails and
+  the warnings about recalled and similar lots.
+
+For generated histories of four containers, the sheets are checked against a model that tracks every
+unit and package (src/model*.tests). A worker in that model carries out the pick sheet line by line,
+and the recall sheet has to match the model's but for spacing.
+
+## What's checked as it runs
+Counts that don't fit in 64 bits, and nesting more than 1,000 deep, are refused as they're read. Any
+later overflow would stop the command, and not print a wrong count.
