@@ -44,6 +44,13 @@ test "descriptions that are malformed or contradict each other are refused" {
   expect outcome(["pallet P1 }"]) == "f1:1:11: expected the end of the line, but found `}`"
 }
 
+test "several containers aren't counted as one that has an odd label" {
+  expect outcome(["pallets P1-P4 \{ 40 cases of 24 beans lot A }"])
+    == "f1:1:1: expected a count before `pallets`, or `pallet` and the label of just one"
+  expect outcome(["pallet P1 \{ cases 12 \{ 6 beans lot A } }"])
+    == "f1:1:13: expected a count before `cases`, or `case` and the label of just one"
+}
+
 test "a stated total is checked wherever it stands, whether it's too high or too low" {
   stated = each(5, 6, 7)
   (before, after) = each(
