@@ -51,6 +51,21 @@ test "several containers aren't counted as one that has an odd label" {
     == "f1:1:13: expected a count before `cases`, or `case` and the label of just one"
 }
 
+// A labeled container's goods are counted once, so the file has to have said that there's one.
+test "a container is accepted just if the sheets would call it what the file does" {
+  kind = each(Kind.all)
+  word = each(kind.name, kind.plural)
+  label = each("M1", "12", "X12", "M1-M4", "\"1 TO 4\"")
+  (before, after, place) = each(("", "", ""), ("crate C \{\n", "\n}", ", in crate C"))
+  written = each("{word}", word.upper_ascii())
+  result = outcome(["\n{before}{written} {label} \{ 6 beans lot A }{after}"])
+  if word == kind.name {
+    expect result == "{word} {label}{place}: 6 beans lot A"
+  } else {
+    expect result.starts_with("f1:{2 + before.count("\n")}:1: expected a count before")
+  }
+}
+
 test "a stated total is checked wherever it stands, whether it's too high or too low" {
   stated = each(5, 6, 7)
   (before, after) = each(
