@@ -36,6 +36,7 @@
 - The pick sheet warns of each recalled lot that's directly in a container that's picked from.
 - A label can be described only once, and before it's used. A stock file can't be named twice, nor
   a product twice in an order.
+- A label is for one container, so a plural such as `pallets P1-P4` is refused.
 - A package with no label can't be empty, or hold a labeled container.
 - `move all` leaves the destination where it is, if that's inside the source.
 - A product that's called `lot`, or by a kind of container such as `bags`, needs quotes.

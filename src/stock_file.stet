@@ -35,8 +35,18 @@ fn read_container(
   outer: ContainerId?,
   depth: Int,
 ) {
-  at = reader.advance().at
+  word = reader.advance()
+  at = word.at
   if depth > notation.max_nesting { fail notation.too_deep(at) }
+
+  // The goods are counted once, so `pallets P1-P4` mustn't pass for one pallet.
+  if word.is_word(kind.plural) {
+    fail mistake(
+      at,
+      "expected a count before `{kind.plural}`, or `{kind.name}` and the label of just one",
+    )
+  }
+
   if reader.next.is_word("of") {
     fail mistake(at, "expected a count before this, or a label after")
   }
