@@ -170,6 +170,23 @@ test "a lot that resembles a recalled one is usable, but both sheets flag it" wi
   })
 }
 
+test "another product's recall doesn't hide the one that a lot most resembles" with scenarios {
+  warnings = """
+      [ ] 5 beans lot 42
+            CHECK first: this resembles corn lot 42, which is recalled
+            CHECK first: this resembles beans lot 0042, which is recalled
+    """
+
+  with_files(() => {
+    write_file("stock", "pallet P1 \{ 10 beans lot 42 }")
+    write_file("recalls", "corn lot 42\nbeans lot 0042")
+    write_file("order", "5 beans")
+    sheets = run_command("stock -r recalls -o order").stdout
+    expect sheets.contains(warnings)
+    expect sheets.contains("[ ] beans lot 42 at pallet P1 (like corn lot 42, beans lot 0042)\n")
+  })
+}
+
 test "both sheets say where a container stands, all the way out" with scenarios {
   with_files(() => {
     write_file("stock", "pallet P \{ crate C \{ box M \{ 1 beans lot A, 1 corn lot A } } }")
