@@ -2,13 +2,14 @@
 import ./model { Model, Place }
 import ./model_items { Batch, describe, sorts_in }
 
-// `code` is the lot code as a person might read it, so the last notice covers nothing but resembles
-// lot B.
+// `code` is the lot code as a person might read it, so the last two notices cover nothing but
+// resemble lot B.
 pub table Notice | line: Str       | code: Str | covers: [Batch] {
   beans_a        | "beans lot A"   | "A"       | [:beans_a]
   beans_b        | "beans lot B"   | "B"       | [:beans_b]
   corn_a         | "corn lot A"    | "A"       | [:corn_a]
   any_a          | "lot A"         | "A"       | [:beans_a, :corn_a]
+  corn_b         | "corn lot B"    | "B"       | []
   misspelled     | "beans lot 0-B" | "B"       | []
 }
 
@@ -20,10 +21,10 @@ pub fn is_recalled(notices: [Notice], batch: Batch) -> Bool {
   notices.any(notice => notice.covers.has(batch))
 }
 
-// The notice that a clean lot is flagged for.
-pub fn resembled(notices: [Notice], batch: Batch) -> Notice? {
-  if is_recalled(notices, batch) { return none }
-  try notices.first_where(notice => batch.text.ends_with("lot {notice.code}"))
+// Whoever checks a clean lot has to be told of every notice that may have meant it.
+pub fn resembled(notices: [Notice], batch: Batch) -> List<Notice> {
+  if is_recalled(notices, batch) { return [] }
+  Set.of(notices).keys().filter(notice => batch.text.ends_with("lot {notice.code}"))
 }
 
 // The lines of a sheet, without its blank lines and the spaces that align it.
@@ -38,8 +39,9 @@ pub fn recall_sheet_for(model: Model, notices: [Notice]) -> List<Text> {
   var sheet: List<Text> = ["RECALL SHEET"], flagged = List<Text>(), listed = Set<Batch>()
   for place in Place.all {
     for batch in model.lots_at(place) {
-      if resembled(notices, batch) is some(notice) {
-        flagged.push("[ ] {batch.text} at {model.location(place)} (like {notice.text()})")
+      similar = resembled(notices, batch).map(notice => notice.text())
+      if not similar.is_empty() {
+        flagged.push("[ ] {batch.text} at {model.location(place)} (like {similar.join(", ")})")
       }
 
       if is_recalled(notices, batch) and listed.add(batch) { sheet.append(entry_for(model, batch)) }

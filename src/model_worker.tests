@@ -38,9 +38,10 @@ fn cautions_at(model: Model, notices: [Notice], place: Place) -> List<Text> {
 fn follow_entry(edit items: List<Item>, notices: [Notice], lines: [Str]) -> (Batch, Int) {
   batch = batch_in(lines[0])
   var first_step = 1
-  if resembled(notices, batch) is some(notice) {
-    expect lines[1].trim() == "CHECK first: this resembles {notice.text()}, which is recalled"
-    first_step = 2
+  for notice in resembled(notices, batch) {
+    expect lines[first_step].trim()
+      == "CHECK first: this resembles {notice.text()}, which is recalled"
+    first_step += 1
   }
 
   units = lines[first_step..].flat_map(step => carry_out(edit items, step.trim(), batch))
