@@ -25,7 +25,7 @@
 ## Other rules
 - A lot is a product and a code. The same code on another product is another lot.
 - A clean lot is flagged if its code matches a recalled code, of any product, apart from punctuation,
-  spaces, leading zeros, O for 0, and I or L for 1.
+  spaces, leading zeros, O for 0, and I or L for 1. The flag names every recall that it resembles.
 - A recall that matches no stock isn't an error. The recall sheet lists it.
 - The recall sheet describes the stock as it is before the order is picked.
 - The trail follows goods between labeled containers. `put` and `take` only show in the location.

@@ -38,9 +38,9 @@ pub fn is_short(order: Order, picks: [Pick]) -> Bool {
   order.any((product, ordered) => (picked.get(product) else 0) < ordered)
 }
 
-fn pick_text(pick: Pick, lookalikes: Map<Lot, Recall>) -> Text {
+fn pick_text(pick: Pick, lookalikes: Map<Lot, List<Recall>>) -> Text {
   var text = "  [ ] {pick.share.units.with_commas()} {lot_text(pick.share.lot)}\n"
-  if lookalikes.get(pick.share.lot) is some(recall) {
+  for recall in lookalikes.get(pick.share.lot) else [] {
     text.add("        CHECK first: this resembles {recall.text()}, which is recalled\n")
   }
 

@@ -49,10 +49,9 @@ fn lookalikes_text(warehouse: Warehouse, recalls: Recalls) -> Text {
 
   var text = "\nCHECK: these count as clean, but resemble recalled lots:\n"
   for held in holdings {
-    recall = lookalikes.get(held.lot) else continue
-    text.add(
-      "  [ ] {lot_text(held.lot)} at {warehouse.location(held.container)} (like {recall.text()})\n"
-    )
+    similar = lookalikes.get(held.lot) else continue
+    names = similar.map(recall => recall.text()).join(", ")
+    text.add("  [ ] {lot_text(held.lot)} at {warehouse.location(held.container)} (like {names})\n")
   }
 
   text

@@ -56,14 +56,14 @@ pub fn Recalls.unmatched(self, found: [Holding]) -> List<Recall> {
   @listed.keys().filter(recall => not matched.has(recall))
 }
 
-// Finds the clean lots that a slip of typing may have kept from being recalled, each with the
+// Finds the clean lots that a slip of typing may have kept from being recalled, each with every
 // recall that it resembles. Any product counts, since two people may name one product differently.
-pub fn Recalls.lookalikes(self, holdings: [Holding]) -> Map<Lot, Recall> {
+pub fn Recalls.lookalikes(self, holdings: [Holding]) -> Map<Lot, List<Recall>> {
   by_outline = @listed.keys().group_by(recall => outline(recall.code))
-  var lookalikes = Map<Lot, Recall>()
+  var lookalikes = Map<Lot, List<Recall>>()
   for held in holdings {
     if not @cover(held.lot) and by_outline.get(outline(held.lot.code)) is some(similar) {
-      lookalikes[held.lot] = similar[0]
+      lookalikes[held.lot] = similar
     }
   }
 
