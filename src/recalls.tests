@@ -42,3 +42,7 @@ test "near misses are noticed" {
   expect resembles("beans lot 0042", "beans lot 42")
   expect not resembles("beans lot B-101", each("beans lot B-101", "beans lot B-102", "lot B-11"))
 }
+
+test "zeros before a number in the middle of a code don't hide a near miss" {
+  expect resembles("beans lot B-007", "beans lot B-7")
+}
