@@ -46,3 +46,28 @@ test "near misses are noticed" {
 test "zeros before a number in the middle of a code don't hide a near miss" {
   expect resembles("beans lot B-007", "beans lot B-7")
 }
+
+type Zeros = Int where 0 <= it <= 3
+
+test "a number in a code is flagged however it's padded, and another number isn't" (
+  number: u8,
+  other: u8,
+  stamped_zeros: Zeros,
+  noticed_zeros: Zeros,
+) {
+  (before, after) =
+    each(("", ""), ("B", ""), ("B-", "X"), ("L", ""), ("O", ""), ("24-", "-05"), ("A 10/", ""))
+  stocked = "beans lot \"{before}{"0".repeat(stamped_zeros)}{number}{after}\""
+  for noticed in [number, other] {
+    recalled = "beans lot \"{before}{"0".repeat(noticed_zeros)}{noticed}{after}\""
+    expect resembles(stocked, recalled) == (noticed == number and recalled != stocked)
+  }
+}
+
+test "a code is flagged wherever it's punctuated, even if that puts a zero first in a number" {
+  code = "B10200"
+  at = each(0..=code.size)
+  punctuated = "lot {code[..at]}-{code[at..]}"
+  expect resembles("beans lot {code}", punctuated)
+  expect resembles("beans {punctuated}", "lot {code}")
+}
