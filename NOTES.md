@@ -8,8 +8,6 @@
   package, but can't change how many units of a lot are in a labeled container.
 - **Is a lot that's spelled almost like a recalled one recalled?** We say no, so that clean stock
   stays usable, and flag it on both sheets for a person to check.
-- **Should B-007 be flagged when B-7 is recalled?** Today it isn't. Only zeros at the very start of
-  a code are ignored, as in 0042 and 42.
 - **Which clean stock goes first?** The spec has no dates, so it's the container described first.
 
 ## Rules that must always hold
@@ -25,7 +23,8 @@
 ## Other rules
 - A lot is a product and a code. The same code on another product is another lot.
 - A clean lot is flagged if its code matches a recalled code, of any product, apart from punctuation,
-  spaces, leading zeros, O for 0, and I or L for 1. The flag names every recall that it resembles.
+  spaces, zeros that begin a number (B-007 for B-7), O for 0, and I or L for 1. The flag names every
+  recall that it resembles.
 - A recall that matches no stock isn't an error. The recall sheet lists it.
 - The recall sheet describes the stock as it is before the order is picked.
 - The trail follows goods between labeled containers. `put` and `take` only show in the location.

@@ -60,11 +60,15 @@ pub fn Recalls.unmatched(self, found: [Holding]) -> List<Recall> {
 // recall that it resembles. Any product counts, since two people may name one product differently.
 pub fn Recalls.lookalikes(self, holdings: [Holding]) -> Map<Lot, List<Recall>> {
   by_outline = @listed.keys().group_by(recall => outline(recall.code))
+  by_unpadded = @listed.keys().group_by(recall => outline(without_padding(recall.code)))
   var lookalikes = Map<Lot, List<Recall>>()
   for held in holdings {
-    if not @cover(held.lot) and by_outline.get(outline(held.lot.code)) is some(similar) {
-      lookalikes[held.lot] = similar
-    }
+    if @cover(held.lot) { continue }
+
+    // Codes are compared both ways, since B-1-01 may be a slip for B101 or for B-1-1.
+    var similar = Set.of(by_outline.get(outline(held.lot.code)) else [])
+    similar.extend(by_unpadded.get(outline(without_padding(held.lot.code))) else [])
+    if not similar.is_empty() { lookalikes[held.lot] = similar.keys() }
   }
 
   lookalikes
@@ -72,9 +76,9 @@ pub fn Recalls.lookalikes(self, holdings: [Holding]) -> Map<Lot, List<Recall>> {
 
 // A code without its punctuation and leading zeros, and with the letters that look like digits as
 // those digits.
-fn outline(code: Str) -> List<u8> {
+fn outline(code: [u8]) -> List<u8> {
   var kept = List<u8>()
-  for byte in code.bytes {
+  for byte in code {
     read_as = match byte {
       'O' => '0'
       'I' | 'L' => '1'
@@ -83,6 +87,18 @@ fn outline(code: Str) -> List<u8> {
 
     if kept.is_empty() and read_as == '0' { continue }
     if read_as.is_digit() or read_as.is_letter() { kept.push(read_as) }
+  }
+
+  kept
+}
+
+// A code without the zeros that begin each of its numbers, so B-007 becomes B-7.
+fn without_padding(code: [u8]) -> List<u8> {
+  var kept = List<u8>(), is_in_number = false
+  for byte in code {
+    if byte == '0' and not is_in_number { continue }
+    is_in_number = byte.is_digit()
+    kept.push(byte)
   }
 
   kept
