@@ -97,11 +97,12 @@ These hold for any stock, order and recalls, once they've been read:
 
 And of the command as a whole:
 - No sheet is printed after a file couldn't be read, or a mistake was found in one.
-- The picks are planned against all the recalls that were read, however many files they're in.
+- Every file of recalls that's named is read, and the picks and both sheets are given all of them.
 
 The proofs begin after the text is parsed, and end before the sheets are written as text. They're
 about runs that finish, and don't rule out a crash. They take the packaging as recorded, which is a
-guess if a volunteer opened a package and no line says which (see NOTES.md).
+guess if a volunteer opened a package and no line says which (see NOTES.md). A lot that's spelled
+differently from its recall counts as clean, and can be picked.
 
 ## What's only tested
 - Reading the files, finding their mistakes, and the messages and exit codes.

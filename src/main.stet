@@ -79,6 +79,12 @@ fn read_recalls(files: [cli.File]) -> Recalls {
       and every recalls.parse(_) returned parsed { result.listed.has_all(parsed.listed) }
   }
 
+  claim if succeeds {
+    every file in files { read_text(file) returned _ }
+  }
+
+  claim before recalls.parse(parsed) { last read_text returned text and text == parsed }
+
   var listed = Set<Recall>()
   for file in files {
     text = read_text(file)
@@ -99,8 +105,17 @@ fn read_order(files: [cli.File]) -> Order {
 }
 
 fn run(options: Options) -> u8 {
-  // The picks are planned against the recalls that were read.
+  // The picks and both sheets go by the recalls that were read, from every file that was named.
+  claim before read_recalls(files) { identical(files, options.recalls) }
   claim before picking.plan(_, _, against) {
+    last read_recalls returned read and identical(read, against)
+  }
+
+  claim before pick_sheet.write(_, _, against, _) {
+    last read_recalls returned read and identical(read, against)
+  }
+
+  claim before recall_sheet.write(_, against) {
     last read_recalls returned read and identical(read, against)
   }
 
