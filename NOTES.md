@@ -9,6 +9,19 @@
 - **Is a lot that's spelled almost like a recalled one recalled?** We say no, so that clean stock
   stays usable, and flag it on both sheets for a person to check.
 - **Which clean stock goes first?** The spec has no dates, so it's the container described first.
+- **Should the pick sheet warn of recalled goods in a box that's on the same pallet?** Today it only
+  warns of those directly in the container that's picked from. In README.md's example, a worker
+  pulls loose beans from P2 with no caution, though box M2 on it has loose recalled beans.
+- **Which sheet is carried out first?** Both describe the stock as it is now, and neither says. If a
+  case has clean and recalled goods, whoever comes second is sent for a sealed case that's been
+  opened. The counts in each container are right either way.
+- **Should a copy of a file of moves be refused?** Today it's applied again without a warning, since
+  two days' moves may be the same. A stray copy then puts recalled units in the wrong container.
+- **Should `lot B #1` be refused?** Today `#1` is a comment, so `lot B #1` and `lot B #2` are both
+  lot B, and a recall of `lot "B #1"` neither finds nor flags them. Refusing `#` before a digit
+  would stop that, but also a comment such as `#2 truck`.
+- **Should the trail show where a labeled container has been?** Today a crate that goes from P1 to
+  P2, by `put` or `move all`, is located on P2, and its trail mentions neither pallet.
 
 ## Rules that must always hold
 1. Counts multiply out exactly, however deep the packing goes.
@@ -37,7 +50,9 @@
   a product twice in an order.
 - A label is for one container, so a plural such as `pallets P1-P4` is refused.
 - A package with no label can't be empty, or hold a labeled container.
-- `move all` leaves the destination where it is, if that's inside the source.
+- If the destination of `move all` is inside the source, it stays where it is, and so does any
+  container that it's in, with all that that holds.
+- Counts in files have no commas. `= 1,080` is read as a total of 1, and so refused.
 - A product that's called `lot`, or by a kind of container such as `bags`, needs quotes.
 - Invisible characters in a name are refused. Spaces in a quoted name count as one.
 - The whole stock can have at most 2^63 - 1 units, and a description can nest 1,000 deep. Both are
