@@ -1,14 +1,6 @@
 # Notes
 
 ## Open questions
-- **Which package did a volunteer open?** A repacking line may take units from a container that has
-  the lot in several sorts of package. We assume that loose goods go first, and then the packages
-  that hold the fewest, or in a tie the sort that has lain there longest. An `open` line says
-  otherwise. A wrong guess can misdescribe the packaging, and so refuse a later move of a sealed
-  package, but can't change how many units of a lot are in a labeled container.
-- **Is a lot that's spelled almost like a recalled one recalled?** We say no, so that clean stock
-  stays usable, and flag it on both sheets for a person to check.
-- **Which clean stock goes first?** The spec has no dates, so it's the container described first.
 - **Should the pick sheet warn of recalled goods in a box that's on the same pallet?** Today it only
   warns of those directly in the container that's picked from. In README.md's example, a worker
   pulls loose beans from P2 with no caution, though box M2 on it has loose recalled beans.
@@ -20,8 +12,6 @@
 - **Should `lot B #1` be refused?** Today `#1` is a comment, so `lot B #1` and `lot B #2` are both
   lot B, and a recall of `lot "B #1"` neither finds nor flags them. Refusing `#` before a digit
   would stop that, but also a comment such as `#2 truck`.
-- **Should the trail show where a labeled container has been?** Today a crate that goes from P1 to
-  P2, by `put` or `move all`, is located on P2, and its trail mentions neither pallet.
 
 ## Rules that must always hold
 1. Counts multiply out exactly, however deep the packing goes.
@@ -35,12 +25,21 @@
 
 ## Other rules
 - A lot is a product and a code. The same code on another product is another lot.
+- If a repacking line takes units from a container that has the lot in several sorts of package,
+  loose goods are assumed to go first, and then the packages that hold the fewest, or in a tie the
+  sort that has lain there longest. An `open` line says otherwise. A wrong guess can misdescribe the
+  packaging, and so refuse a later move of a sealed package, but can't change how many units of a
+  lot are in a labeled container.
 - A clean lot is flagged if its code matches a recalled code, of any product, apart from punctuation,
   spaces, zeros that begin a number (B-007 for B-7), O for 0, and I or L for 1. The flag names every
   recall that it resembles.
+- A flagged lot isn't recalled. Both sheets flag it for a person to check, but it's picked like any
+  other, with the usual exit code.
 - A recall that matches no stock isn't an error. The recall sheet lists it.
 - The recall sheet describes the stock as it is before the order is picked.
-- The trail follows goods between labeled containers. `put` and `take` only show in the location.
+- The trail follows goods between labeled containers. `put` and `take` only show in the location, so
+  a crate that goes from P1 to P2, by `put` or `move all`, has neither pallet in its trail.
+- Clean stock is picked from the containers in the order in which they were described.
 - A pick uses the largest whole packages that fit, and opens the smallest for the rest. A package
   with more than one lot is never pulled whole.
 - A container's steps can be carried out from the top. Each finds its package or units lying there.
