@@ -248,6 +248,24 @@ test "a mistake in a later file of recalls isn't passed over" with scenarios {
   })
 }
 
+test "a lot code isn't cut short at a `#`, in a stock file or in a recall" with scenarios {
+  advice = "put a name with `#` in quotes, or a space on each side of a comment's `#`"
+  with_files(() => {
+    write_file("s", "pallet P1 \{\n  10 beans lot B #1\n  10 beans lot B #2\n}\n")
+    write_file("r", "beans lot \"B #1\"\n")
+    write_file("o", "5 beans\n")
+    expect run_command("s -r r -o o")
+      == refused(1, "s:2:18: {advice}\n    10 beans lot B #1\n                   ^")
+
+    write_file("s", "pallet P1 \{\n  10 beans lot \"B #1\"\n  10 beans lot \"B #2\"\n}\n")
+    expect run_command("s -r r -o o").stdout.contains("  [ ] 5 beans lot \"B #2\"\n")
+
+    write_file("r", "#2 notice\nbeans lot B #1\n")
+    expect run_command("s -r r -o o")
+      == refused(1, "r:2:13: {advice}\n  beans lot B #1\n              ^")
+  })
+}
+
 test "two files that happen to say the same are both applied" with scenarios {
   with_files(() => {
     for name in ["monday", "tuesday"] { write_file(name, "move 2 beans lot B from P1 to P2") }
