@@ -34,4 +34,20 @@ test "an invisible letter is refused, and so is any line break that a comment co
     .starts_with("f:1:10: lines have to end with LF")
 }
 
+// Whatever a `#` hides is lost without a word, so it has to be plain that it's a comment.
+test "text is dropped just after a `#` that starts its line or stands apart" {
+  earlier = each("", "x\n", "x # note\r\n")
+  lead = each("", " \t", "B", "B ", "B\t", "B\r", "\"B\"", "\"B\" ", "\{", "} ", "5,", "= ")
+  rest = each("", " ", " 1", "\tnote #2", "1", "note", "# note", "\"1\"", "}", "é")
+  ending = each("", "\ny", "\r\ny")
+  text = "{earlier}{lead}#{rest}{ending}"
+  stands_apart = lead != "B" and (rest == "" or rest.starts_with(" ") or rest.starts_with("\t"))
+  if lead.is_blank() or stands_apart {
+    expect tokens_of(text) == tokens_of("{earlier}{lead}{ending}")
+  } else {
+    expect first_mistake(text)
+      .starts_with("f:{earlier.count("\n") + 1}:{lead.size + 1}: put a name with `#` in quotes")
+  }
+}
+
 test "any text is split or refused, without a panic" (text: Text) { _ = first_mistake(text) }
