@@ -9,9 +9,8 @@
   opened. The counts in each container are right either way.
 - **Should a copy of a file of moves be refused?** Today it's applied again without a warning, since
   two days' moves may be the same. A stray copy then puts recalled units in the wrong container.
-- **Should `lot B #1` be refused?** Today `#1` is a comment, so `lot B #1` and `lot B #2` are both
-  lot B, and a recall of `lot "B #1"` neither finds nor flags them. Refusing `#` before a digit
-  would stop that, but also a comment such as `#2 truck`.
+- **Should `lot B# 1` be lot B and a comment?** A space follows the `#`, but it touches the word
+  before it. We refuse it, since `lot B# 1` and `lot B# 2` would merge, against rule 5.
 
 ## Rules that must always hold
 1. Counts multiply out exactly, however deep the packing goes.

@@ -43,8 +43,13 @@ The first mistake is shown with its file, line and column:
            ^
 
 ## The files
-Files are UTF-8 text. `#` begins a comment, and upper and lower case are the same. Put a name in
-quotes if it has a space or any of `{ } , = #`. Lot codes and labels are ASCII.
+Files are UTF-8 text, and upper and lower case are the same. Put a name in quotes if it has a space
+or any of `{ } , = #`. Lot codes and labels are ASCII.
+
+A line that starts with `#`, indented or not, is a comment. After other text, `#` begins a comment
+only if a space, a tab or the line's end comes next, and it doesn't touch the word before it. Any
+other `#` outside quotes is a mistake, as in `lot B #1`. **Beware that `lot B # 1` is still lot B,**
+with a comment. Write `lot "B # 1"`.
 
 **Stock files** are read in the order given, from top to bottom. They describe labeled containers:
 

@@ -43,6 +43,7 @@ pub fn decode(file: [u8]) -> Text {
 }
 
 const blanks = ascii_set(" \t\r")
+const spacing = ascii_set(" \t\r\n")
 const word_ends = ascii_set(" \t\r\n\{},=\"#")
 const quote_ends = ascii_set("\"\r\n")
 
@@ -113,9 +114,18 @@ pub fn Reader.expected(self, what: Str) -> Mistake {
 }
 
 fn scan_token(edit scanner: scan.Scanner) -> Token {
+  starts_line = scanner.offset() == 0 or scanner.text[scanner.offset() - 1] == '\n'
   scanner.skip_while(blanks)
   at = scanner.offset()
-  if scanner.eat("#") { skip_comment(edit scanner) }
+  if scanner.eat("#") {
+    // If any `#` began a comment, lots B #1 and B #2 would both be read as lot B.
+    if not starts_line and scanner.peek_byte() is some(byte) and not spacing.has(byte) {
+      fail stray_hash(at)
+    }
+
+    skip_comment(edit scanner)
+  }
+
   if scanner.is_at_end() { return Token { form: :file_end, text: "", at } }
   if scanner.eat("\n") { return Token { form: :line_end, text: "\n", at } }
   if scanner.eat("\{") or scanner.eat("}") or scanner.eat(",") or scanner.eat("=") {
@@ -134,11 +144,13 @@ fn scan_token(edit scanner: scan.Scanner) -> Token {
   check_visible(word, at)
 
   // If this began a comment, lots B#1 and B#2 would both be read as lot B.
-  if scanner.peek_byte() == '#' {
-    fail mistake(scanner.offset(), "put a name with `#` in quotes, or a space before a comment")
-  }
+  if scanner.peek_byte() == '#' { fail stray_hash(scanner.offset()) }
 
   Token { form: :word, text: word, at }
+}
+
+fn stray_hash(at: Size) -> Mistake {
+  mistake(at, "put a name with `#` in quotes, or a space on each side of a comment's `#`")
 }
 
 fn skip_comment(edit scanner: scan.Scanner) {
