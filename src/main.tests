@@ -266,11 +266,47 @@ test "a lot code isn't cut short at a `#`, in a stock file or in a recall" with 
   })
 }
 
-test "two files that happen to say the same are both applied" with scenarios {
+fn refused_as_copy(name: Str, original: Str) -> CommandResult {
+  refused(
+    2,
+    "picksheet: {name}: this is an exact copy of {original}."
+      + " If both are meant, add a comment to one of them",
+  )
+}
+
+test "a stray copy of a file of moves isn't applied again" with scenarios {
   with_files(() => {
-    for name in ["monday", "tuesday"] { write_file(name, "move 2 beans lot B from P1 to P2") }
-    expect run_command("pallets monday tuesday -r recalls").stdout
-      .contains("[ ] 4 from pallet P2\n")
+    write_file("s", "pallet P1 \{ 20 beans lot A }\nbox M1\n")
+    for name in ["moves.txt", "old.txt"] { write_file(name, "move 5 beans lot A from P1 to M1\n") }
+    write_file("r", "beans lot A\n")
+    expect run_command("s moves.txt old.txt -r r") == refused_as_copy("old.txt", "moves.txt")
+  })
+}
+
+test "a comment tells two days' moves apart, and files of only comments may be alike"
+    with scenarios {
+  sheet = """
+    RECALL SHEET
+
+    beans lot A: set aside 20 units
+      [ ] 10 from pallet P1
+            10 loose
+      [ ] 10 from box M1
+            10 loose
+      Trail:
+        s:1    20  arrived with pallet P1
+        mon:1   5  moved from pallet P1 to box M1
+        tue:2   5  moved from pallet P1 to box M1
+
+    """
+
+  with_files(() => {
+    write_file("s", "pallet P1 \{ 20 beans lot A }  # one truck\nbox M1 #\n")
+    write_file("mon", "move 5 beans lot A from P1 to M1\n")
+    write_file("tue", "  #2 shift\nmove 5 beans lot A from P1 to M1\n")
+    for name in ["wed", "thu"] { write_file(name, "# closed\n") }
+    write_file("r", "beans lot A\n")
+    expect run_command("s mon tue wed thu -r r") == CommandResult { stdout: sheet }
   })
 }
 
