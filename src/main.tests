@@ -310,6 +310,54 @@ test "a comment tells two days' moves apart, and files of only comments may be a
   })
 }
 
+// What a day's file may hold, and how many beans it moves. No two have the same bytes.
+table Day   | text: Str                                  | moved: Int {
+  plain     | "move 1 beans lot A from P to M\n"         | 1
+  unended   | "move 1 beans lot A from P to M"           | 1
+  windows   | "move 1 beans lot A from P to M\r\n"       | 1
+  with_bom  | "\u{feff}move 1 beans lot A from P to M\n" | 1
+  commented | "# late\nmove 1 beans lot A from P to M\n" | 1
+  new_box   | "box N\nmove 2 beans lot A from P to M\n"  | 2
+  empty     | ""                                         | 0
+  closed    | "\u{feff} \t\r\n  #2 shift\n\n# closed"    | 0
+}
+
+type Days = List<Day> where it.size <= 6
+
+test "each stock file is applied once, unless one that does something has an earlier one's bytes" (
+  days: Days,
+) with scenarios {
+  with_files(() => {
+    write_file("stock", "pallet P \{ 99 beans lot A }\nbox M \{ 1 beans lot A }")
+    write_file("recalls", "lot A")
+    var command = "stock"
+    for at, day in days {
+      write_file("day{at}", day.text)
+      command.add(" day{at}")
+    }
+
+    ran = run_command("{command} -r recalls")
+    for at, day in days {
+      if day.moved > 0 and days[..at].find(day) is some(first) {
+        expect ran == refused_as_copy("day{at}", "day{first}")
+        return
+      }
+    }
+
+    expect ran.exit_code == 0
+    expect ran.stdout.contains("[ ] {1 + days.sum(day => day.moved)} from box M\n")
+  })
+}
+
+test "one file can't be named twice even if it's blank, but recalls may be copies" with scenarios {
+  with_files(() => {
+    expect run_command("pallets empty empty -r recalls")
+      == refused(2, "picksheet: empty: this file is named twice")
+    write_file("again", "beans lot B\nlot Z")
+    expect run_command("pallets -r recalls -r again") == run_command("pallets -r recalls")
+  })
+}
+
 test "files are UTF-8, and may come from Windows" with scenarios {
   with_files(() => {
     write_file("windows", "\u{feff}beans lot B\r\nlot Z\r\n")
