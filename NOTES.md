@@ -7,8 +7,6 @@
 - **Which sheet is carried out first?** Both describe the stock as it is now, and neither says. If a
   case has clean and recalled goods, whoever comes second is sent for a sealed case that's been
   opened. The counts in each container are right either way.
-- **Should a copy of a file of moves be refused?** Today it's applied again without a warning, since
-  two days' moves may be the same. A stray copy then puts recalled units in the wrong container.
 - **Should `lot B# 1` be lot B and a comment?** A space follows the `#`, but it touches the word
   before it. We refuse it, since `lot B# 1` and `lot B# 2` would merge, against rule 5.
 
@@ -46,6 +44,8 @@
 - The pick sheet warns of each recalled lot that's directly in a container that's picked from.
 - A label can be described only once, and before it's used. A stock file can't be named twice, nor
   a product twice in an order.
+- One file that's named twice is told so, and isn't called a copy, since no comment would help.
+  That goes for a blank one too. Files of recalls may be copies.
 - A label is for one container, so a plural such as `pallets P1-P4` is refused.
 - A package with no label can't be empty, or hold a labeled container.
 - If the destination of `move all` is inside the source, it stays where it is, and so does any

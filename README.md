@@ -32,7 +32,7 @@ options can be repeated. No file is changed.
 |-|-|
 | 0 | The sheets were printed. |
 | 1 | A file is malformed or contradicts itself. No sheet is printed. |
-| 2 | The command line is wrong, or a file can't be read. |
+| 2 | The command line is wrong, a file can't be read, or a stock file is a copy. No sheet is printed. |
 | 3 | The sheets couldn't be written in full. |
 | 4 | The sheets were printed, but there isn't enough clean stock for the order. |
 
@@ -77,6 +77,9 @@ They also say what volunteers did:
 | `take M2 from P1` | Leaves it standing by itself. |
 
 To move goods from a crate that's on a pallet, name the crate.
+
+A stock file with exactly the same bytes as an earlier one is refused as a stray copy, unless it has
+only comments and blank lines. If two days' moves really were the same, add a comment to one file.
 
 **An order** has a line for each product, counted in single units, such as `100 beans`.
 

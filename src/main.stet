@@ -31,6 +31,7 @@ type Failure = mistake(Text) | unreadable(Text) | output_lost(Text)
 claim before io.with_stdout(_) {
   io.read never failed
     and syntax.decode never failed
+    and syntax.says_nothing never failed
     and stock_file.apply never failed
     and recalls.parse never failed
     and order.add_lines never failed
@@ -39,8 +40,13 @@ claim before io.with_stdout(_) {
 // The only other output is the text for --help.
 claim never uses Stdout except [io.with_stdout, cli.read, cli.report]
 
-fn read_text(file: cli.File) -> Text {
-  bytes = io.read(file.path()) catch e { fail Failure.unreadable(e.unquoted()) }
+fn read_text(file: cli.File) -> Text { decoded(file, read_bytes(file)) }
+
+fn read_bytes(file: cli.File) -> List<u8> {
+  io.read(file.path()) catch e { fail Failure.unreadable(e.unquoted()) }
+}
+
+fn decoded(file: cli.File, bytes: [u8]) -> Text {
   syntax.decode(bytes) catch e { fail shown(e, file, syntax.without_bom(bytes).utf8_lossy()) }
 }
 
@@ -49,12 +55,13 @@ fn shown(mistake: Mistake, file: cli.File, text: Str) -> Failure {
 }
 
 fn read_warehouse(files: [cli.File]) -> Warehouse {
-  var warehouse = Warehouse(), files_by_text = Map<Text, List<cli.File>>()
+  var warehouse = Warehouse(), files_by_bytes = Map<List<u8>, List<cli.File>>()
   for file in files {
-    text = read_text(file)
+    bytes = read_bytes(file)
+    text = decoded(file, bytes)
 
     // A file of moves could often be applied twice with no sign that the stock had gone wrong.
-    edit twins = files_by_text.get_or_insert(text, [])
+    edit twins = files_by_bytes.get_or_insert(bytes, [])
     for twin in twins {
       is_repeat = io.is_same_file(twin.path(), file.path()) catch e {
         fail Failure.unreadable(e.unquoted())
@@ -63,6 +70,14 @@ fn read_warehouse(files: [cli.File]) -> Warehouse {
       if is_repeat {
         fail Failure.unreadable("{file.text()}: this file is named twice")
       }
+    }
+
+    is_blank = syntax.says_nothing(text) catch e { fail shown(e, file, text) }
+    if twins.first() is some(original) and not is_blank {
+      fail Failure.unreadable(
+        "{file.text()}: this is an exact copy of {original.text()}."
+          + " If both are meant, add a comment to one of them"
+      )
     }
 
     twins.push(file)

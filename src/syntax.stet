@@ -113,6 +113,12 @@ pub fn Reader.expected(self, what: Str) -> Mistake {
   mistake(@next.at, "expected {what}, but found {found}")
 }
 
+// Says whether a file has only comments and blank lines.
+pub fn says_nothing(text: Str) -> Bool {
+  var reader = Reader(text)
+  not reader.find_line()
+}
+
 fn scan_token(edit scanner: scan.Scanner) -> Token {
   starts_line = scanner.offset() == 0 or scanner.text[scanner.offset() - 1] == '\n'
   scanner.skip_while(blanks)
