@@ -9,6 +9,7 @@ From pallet P1
         pull 8 loose
 
 From pallet P2
+  CAUTION: don't pick beans lot B-101, which is recalled (in box M2)
   [ ] 30 "peanut butter" lot 2207
         pull 2 cases of 12 "peanut butter" lot 2207
         pull 6 loose

@@ -77,6 +77,7 @@ test "the pick sheet comes first, and a short order has its own exit code" with 
             pull 2 loose
 
     From pallet P2
+      CAUTION: don't pick beans lot B, which is recalled (in box M2)
       [ ] 24 beans lot C
             pull 2 cases of 12 beans lot C
 
@@ -152,6 +153,64 @@ test "there's a caution for each recalled lot in a container that's picked from"
     write_file("recalls", "corn lot A\nbeans lot B\nbeans lot C")
     write_file("order", "1 beans")
     expect run_command("pallets -r recalls -o order").stdout.contains(heading)
+  })
+}
+
+test "a picker is cautioned about the containers inside the one that's picked from" with scenarios {
+  sheets = """
+    From pallet P1
+      CAUTION: don't pick corn lot X, which is recalled
+      CAUTION: don't pick beans lot X, which is recalled (in box M1)
+      CAUTION: don't pick corn lot X, which is recalled (in box M2)
+      [ ] 3 beans lot A
+            pull 3 loose
+
+    From crate C1, on pallet P1
+      CAUTION: don't pick beans lot X, which is recalled (in box M1)
+      [ ] 3 beans lot A
+            pull 3 loose
+
+    Product  Ordered  Picked
+    beans          6       6
+
+
+    RECALL SHEET
+
+    corn lot X: set aside 3 units
+      [ ] 2 from pallet P1
+            2 loose
+      [ ] 1 from box M2, on pallet P1
+            1 loose
+      Trail:
+        s:3  2  arrived with pallet P1
+        s:8  1  arrived with box M2
+
+    beans lot X: set aside 5 units
+      [ ] 5 from box M1, in crate C1, on pallet P1
+            5 loose
+      Trail:
+        s:6  5  arrived with box M1
+
+    """
+
+  with_files(() => {
+    write_file(
+      "s",
+      """
+        pallet P1 \{
+          3 beans lot A
+          2 corn lot X
+          crate C1 \{
+            4 beans lot A
+            box M1 \{ 5 beans lot X }
+          }
+          box M2 \{ 1 corn lot X }
+        }
+        """,
+    )
+    write_file("r", "lot X\n")
+    write_file("o", "6 beans\n")
+    expect run_command("s -r r -o o") == CommandResult { stdout: "PICK SHEET\n\n{sheets}" }
   })
 }
 
