@@ -214,6 +214,38 @@ test "a picker is cautioned about the containers inside the one that's picked fr
   })
 }
 
+test "cautions go in the order described, wherever each container has been put since"
+    with scenarios {
+  heading = """
+    From crate C, on pallet OUTER
+      CAUTION: don't pick rice lot X, which is recalled
+      CAUTION: don't pick corn lot X, which is recalled (in box "M 1")
+      CAUTION: don't pick beans lot X, which is recalled (in box "M 1")
+      CAUTION: don't pick beans lot X, which is recalled (on pallet P)
+      [ ] 1 beans lot A
+    """
+
+  with_files(() => {
+    write_file(
+      "stock",
+      """
+        box "M 1" \{ 1 corn lot X, 1 case of 2 beans lot X, 1 corn lot X }
+        pallet P \{ 1 beans lot X }
+        pallet OUTER \{
+          1 oats lot X
+          crate C \{ 1 beans lot A, 1 rice lot X, box GONE \{ 1 peas lot X } }
+        }
+        put P in C
+        put "M 1" on P
+        put GONE on OUTER
+        """,
+    )
+    write_file("recalls", "lot X")
+    write_file("order", "1 beans")
+    expect run_command("stock -r recalls -o order").stdout.contains(heading)
+  })
+}
+
 test "a lot that resembles a recalled one is usable, but both sheets flag it" with scenarios {
   with_files(() => {
     write_file("recalls", "beans lot A")

@@ -195,7 +195,7 @@ pub fn Model.lots_at(self, place: Place) -> List<Batch> {
 pub fn Model.lying_at(self, place: Place) -> [Item] { @contents[Int(place)] }
 
 // The containers that this one is inside, from the nearest outward.
-fn Model.around(self, place: Place) -> List<Place> {
+pub fn Model.around(self, place: Place) -> List<Place> {
   outer = @outers.get(place) else return []
   [outer] + @around(outer)
 }

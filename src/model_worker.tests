@@ -28,10 +28,15 @@ pub fn follow_pick_sheet(model: Model, notices: [Notice], sheet: Str) -> List<(P
   picked
 }
 
+// The worker could lay hands on anything that's in the container, or in another inside it.
 fn cautions_at(model: Model, notices: [Notice], place: Place) -> List<Text> {
-  model.lots_at(place)
-    .filter(batch => is_recalled(notices, batch))
-    .map(batch => "CAUTION: don't pick {batch.text}, which is recalled")
+  inside = Place.all.filter(other => model.around(other).has(place))
+  ([place] + inside).flat_map(holder => {
+    where_it_is = if holder == place { "" } else { " ({holder.holds_things} {holder.title})" }
+    model.lots_at(holder)
+      .filter(batch => is_recalled(notices, batch))
+      .map(batch => "CAUTION: don't pick {batch.text}, which is recalled{where_it_is}")
+  })
 }
 
 // Returns the one lot that the entry's steps yield, and how many units of it.
