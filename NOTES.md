@@ -1,9 +1,6 @@
 # Notes
 
 ## Open questions
-- **Should the pick sheet warn of recalled goods in a box that's on the same pallet?** Today it only
-  warns of those directly in the container that's picked from. In README.md's example, a worker
-  pulls loose beans from P2 with no caution, though box M2 on it has loose recalled beans.
 - **Which sheet is carried out first?** Both describe the stock as it is now, and neither says. If a
   case has clean and recalled goods, whoever comes second is sent for a sealed case that's been
   opened. The counts in each container are right either way.
@@ -19,6 +16,7 @@
 6. I get what I ordered, or all the clean stock there is, and nobody is sent for goods that aren't
    there.
 7. A file that's malformed or contradicts itself gives me no sheet, and I'm told where it's wrong.
+8. Whoever picks from a container is warned of every recalled lot anywhere inside it.
 
 ## Other rules
 - A lot is a product and a code. The same code on another product is another lot.
@@ -41,7 +39,9 @@
   with more than one lot is never pulled whole.
 - A container's steps can be carried out from the top. Each finds its package or units lying there.
 - Both sheets give a container's place along with every container that it's inside.
-- The pick sheet warns of each recalled lot that's directly in a container that's picked from.
+- A container's own cautions come first. Then come those of each labeled container inside it, at any
+  depth, in the order described. Each names only the container that directly has the lot, with `on`
+  for a pallet. Containers around or beside the one that's picked from add none.
 - A label can be described only once, and before it's used. A stock file can't be named twice, nor
   a product twice in an order.
 - One file that's named twice is told so, and isn't called a copy, since no comment would help.

@@ -11,6 +11,7 @@ Build it with `stet build`, which writes tmp/main. Then:
 That prints [examples/sheets.txt](examples/sheets.txt), which has entries like these:
 
     From pallet P2
+      CAUTION: don't pick beans lot B-101, which is recalled (in box M2)
       [ ] 46 beans lot B-103
             open 1 case of 24 beans lot B-103
             pull 1 case of 24 beans lot B-103

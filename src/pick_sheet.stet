@@ -5,7 +5,7 @@ import ./notation { lot_text, product_text, stack_text }
 import ./order { Order, units_of_product }
 import ./picking { Pick }
 import ./recalls { Recall, Recalls, locate }
-import ./stock { Holding }
+import ./stock { ContainerId, Holding }
 import ./warehouse { Warehouse }
 
 pub fn write(warehouse: Warehouse, order: Order, recalls: Recalls, picks: [Pick]) -> Text {
@@ -13,14 +13,12 @@ pub fn write(warehouse: Warehouse, order: Order, recalls: Recalls, picks: [Pick]
   if order.is_empty() { return sheet + "\nNothing is ordered.\n" }
 
   recalled = locate(warehouse.stock, recalls)
-  recalled_by_container = recalled.group_by(held => held.container)
+  cautions = cautions_for(warehouse, recalled, Set.of(picks.map(pick => pick.share.container)))
   lookalikes = recalls.lookalikes(picks.map(pick => pick.share))
   for container, picks_here in picks.group_by(pick => pick.share.container) {
     sheet.add("\nFrom {warehouse.location(container)}\n")
-    if recalled_by_container.get(container) is some(nearby) {
-      for held in nearby {
-        sheet.add("  CAUTION: don't pick {lot_text(held.lot)}, which is recalled\n")
-      }
+    for held in cautions.get(container) else [] {
+      sheet.add(caution_text(warehouse, container, held))
     }
 
     for pick in picks_here { sheet.add(pick_text(pick, lookalikes)) }
@@ -36,6 +34,28 @@ pub fn is_short(order: Order, picks: [Pick]) -> Bool {
 
   picked = units_by_product(picks.map(pick => pick.share))
   order.any((product, ordered) => (picked.get(product) else 0) < ordered)
+}
+
+// For each container that's visited, the recalled goods that it has, and then those that the
+// containers inside it have.
+fn cautions_for(
+  warehouse: Warehouse,
+  recalled: [Holding],
+  visited: Set<ContainerId>,
+) -> Map<ContainerId, List<Holding>> {
+  var cautions = recalled.group_by(held => held.container)
+  for held in recalled {
+    for outer in warehouse.around(held.container) {
+      if visited.has(outer) { cautions.get_or_insert(outer, []).push(held) }
+    }
+  }
+
+  cautions
+}
+
+fn caution_text(warehouse: Warehouse, visited: ContainerId, held: Holding) -> Text {
+  place = if held.container == visited { "" } else { " ({warehouse.in_or_on(held.container)})" }
+  "  CAUTION: don't pick {lot_text(held.lot)}, which is recalled{place}\n"
 }
 
 fn pick_text(pick: Pick, lookalikes: Map<Lot, List<Recall>>) -> Text {

@@ -170,6 +170,17 @@ pub fn Warehouse.is_within(self, id: ContainerId, other: ContainerId) -> Bool {
   true
 }
 
+// The containers that `id` is inside, from the nearest outward.
+pub fn Warehouse.around(self, id: ContainerId) -> List<ContainerId> {
+  var outers = List<ContainerId>(), at = id
+  while @containers[at].outer is some(outer) {
+    outers.push(outer)
+    at = outer
+  }
+
+  outers
+}
+
 pub fn Warehouse.open(edit self, place: ContainerId, packages: Stack) {
   @stock.open(place, packages)
 }
@@ -179,13 +190,14 @@ pub fn Warehouse.name(self, id: ContainerId) -> Text {
   "{@containers[id].kind.name} {code_text(@containers[id].label)}"
 }
 
+// Such as "in box M1" or "on pallet P2".
+pub fn Warehouse.in_or_on(self, id: ContainerId) -> Text {
+  "{if @containers[id].kind is :pallet { "on" } else { "in" }} {@name(id)}"
+}
+
 // Such as "box M1, on pallet P2".
 pub fn Warehouse.location(self, id: ContainerId) -> Text {
-  var location = @name(id), at = id
-  while @containers[at].outer is some(outer) {
-    location.add(", {if @containers[outer].kind is :pallet { "on" } else { "in" }} {@name(outer)}")
-    at = outer
-  }
-
+  var location = @name(id)
+  for outer in @around(id) { location.add(", {@in_or_on(outer)}") }
   location
 }

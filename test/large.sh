@@ -27,6 +27,16 @@ awk 'BEGIN {
 test "$(grep -F '[ ]' out)" = '  [ ] 30 from box B100000'
 test "$(grep -c 'moved from' out)" = 100000
 
+# A recalled lot at the bottom of 100,000 boxes that were put in one another.
+awk 'BEGIN {
+  print "box B0 { 1 beans lot BAD }"
+  for (i = 1; i <= 100000; i++) print "box B" i "\nput B" (i - 1) " in B" i
+  print "pallet P { 5 beans lot A }\nput B100000 on P"
+}' > nested
+echo '5 beans' > order
+"$PROGRAM" nested --recalls recalls --order order > out
+test "$(grep CAUTION out)" = "  CAUTION: don't pick beans lot BAD, which is recalled (in box B0)"
+
 # The deepest packing and the largest count that are allowed.
 awk 'BEGIN {
   printf "box B { 7 cases of "
