@@ -1,4 +1,5 @@
 PICK SHEET
+Carry out the recall sheet first.
 
 From pallet P1
   CAUTION: don't pick beans lot B-101, which is recalled

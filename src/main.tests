@@ -66,6 +66,7 @@ test "the recall sheet says where a lot is, how it's packed and how it got there
 test "the pick sheet comes first, and a short order has its own exit code" with scenarios {
   sheet = """
     PICK SHEET
+    Carry out the recall sheet first.
 
     From pallet P1
       CAUTION: don't pick beans lot B, which is recalled
@@ -73,7 +74,7 @@ test "the pick sheet comes first, and a short order has its own exit code" with 
             pull 9 cases of 4 packs of 6 beans lot A
             pull 3 packs of 6 beans lot A
       [ ] 2 corn lot A
-            open 1 case of \{ 3 beans lot B, 3 corn lot A }
+            open 1 case of \{ 3 beans lot B, 3 corn lot A } (unless opened for the recall)
             pull 2 loose
 
     From pallet P2
@@ -110,9 +111,9 @@ test "large counts are printed in full on both sheets" with scenarios {
   with_files(() => {
     write_file("stock", "pallet P \{ 2000 cases of \{ 1000 beans lot B, 1000 corn lot C } }")
     write_file("order", "1234567 corn")
-    expect unpadded(run_command("stock -r recalls -o order").stdout)[3..13] == [
+    expect unpadded(run_command("stock -r recalls -o order").stdout)[4..14] == [
       "[ ] 1,234,567 corn lot C",
-      "open 1235 cases of \{ 1000 beans lot B, 1000 corn lot C }",
+      "open 1235 cases of \{ 1000 beans lot B, 1000 corn lot C } (unless opened for the recall)",
       "pull 1234567 loose",
       "Product Ordered Picked",
       "corn 1,234,567 1,234,567",
@@ -158,6 +159,9 @@ test "there's a caution for each recalled lot in a container that's picked from"
 
 test "a picker is cautioned about the containers inside the one that's picked from" with scenarios {
   sheets = """
+    PICK SHEET
+    Carry out the recall sheet first.
+
     From pallet P1
       CAUTION: don't pick corn lot X, which is recalled
       CAUTION: don't pick beans lot X, which is recalled (in box M1)
@@ -210,7 +214,7 @@ test "a picker is cautioned about the containers inside the one that's picked fr
     )
     write_file("r", "lot X\n")
     write_file("o", "6 beans\n")
-    expect run_command("s -r r -o o") == CommandResult { stdout: "PICK SHEET\n\n{sheets}" }
+    expect run_command("s -r r -o o") == CommandResult { stdout: sheets }
   })
 }
 
@@ -243,6 +247,55 @@ test "cautions go in the order described, wherever each container has been put s
     write_file("recalls", "lot X")
     write_file("order", "1 beans")
     expect run_command("stock -r recalls -o order").stdout.contains(heading)
+  })
+}
+
+test "a case that the recall opens is marked, and a clean pack that's in it isn't" with scenarios {
+  sheets = """
+    PICK SHEET
+    Carry out the recall sheet first.
+
+    From pallet P1
+      CAUTION: don't pick corn lot B, which is recalled
+      [ ] 8 beans lot A
+            open 1 case of \{ 1 bag of 3 corn lot B, 2 packs of 6 beans lot A } (unless opened for the recall)
+            open 1 pack of 6 beans lot A
+            pull 1 pack of 6 beans lot A
+            pull 2 loose
+
+    Product  Ordered  Picked
+    beans          8       8
+
+
+    RECALL SHEET
+
+    corn lot B: set aside 6 units
+      [ ] 6 from pallet P1
+            6 in 2 cases of \{ 1 bag of 3 corn lot B, 2 packs of 6 beans lot A }
+      Trail:
+        s:1  6  arrived with pallet P1
+
+    """
+
+  with_files(() => {
+    write_file(
+      "s",
+      "pallet P1 \{ 2 cases of \{ 2 packs of 6 beans lot A, 1 bag of 3 corn lot B } }\n",
+    )
+    write_file("r", "corn lot B\n")
+    write_file("o", "8 beans\n")
+    expect run_command("s -r r -o o") == CommandResult { stdout: sheets }
+  })
+}
+
+test "the recall sheet is to go first just if it finds something, even with no picks"
+    with scenarios {
+  with_files(() => {
+    expect run_command("pallets -r recalls -o empty").stdout
+      .starts_with("PICK SHEET\nCarry out the recall sheet first.\n\nNothing is ordered.\n")
+    write_file("recalls", "lot Z\ncorn lot B")
+    expect run_command("pallets -r recalls -o empty").stdout
+      .starts_with("PICK SHEET\n\nNothing is ordered.\n")
   })
 }
 
