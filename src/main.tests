@@ -560,7 +560,8 @@ test "both sheets agree with a model that tracks every unit" (
       ran.stdout.cut_text("RECALL SHEET") else panic("{ran.stderr}")
     expect unpadded("RECALL SHEET{recall_sheet}") == recall_sheet_for(model, notices)
 
-    picked = follow_pick_sheet(model, notices, pick_sheet)
+    picked = follow_pick_sheet(model, notices, pick_sheet, is_after_recall: true)
+    expect follow_pick_sheet(model, notices, pick_sheet, is_after_recall: false) == picked
     expect not picked.any(((_, batch)) => recalled.has(batch))
     var summary: List<Text> = ["Product Ordered Picked"]
     for (product, ordered) in [("beans", Int(beans)), ("corn", Int(corn))] {

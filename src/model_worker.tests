@@ -4,10 +4,20 @@ import ./model { Model, Place }
 import ./model_items { Batch, Item, describe, lift, units_in }
 import ./model_recalls { Notice, is_recalled, resembled }
 
-// Returns each unit that's picked, with the container that it came from.
-pub fn follow_pick_sheet(model: Model, notices: [Notice], sheet: Str) -> List<(Place, Batch)> {
+const mark = " (unless opened for the recall)"
+
+// Returns each unit that's picked, with the container that it came from. If the recall sheet has
+// been carried out, the worker skips the marked steps.
+pub fn follow_pick_sheet(
+  model: Model,
+  notices: [Notice],
+  sheet: Str,
+  is_after_recall: Bool,
+) -> List<(Place, Batch)> {
   sections = sheet.trim().split_text("\n\n").list()
-  expect sections[0] == "PICK SHEET"
+  has_recalled = Place.all.any(place => has_any_recalled(model.lying_at(place), notices))
+  expect sections[0]
+    == if has_recalled { "PICK SHEET\nCarry out the recall sheet first." } else { "PICK SHEET" }
   var picked = List<(Place, Batch)>(), visited = Set<Place>()
   for section in sections[1..sections.size - 1] {
     entries = section.split_text("\n  [ ] ").list()
@@ -18,14 +28,29 @@ pub fn follow_pick_sheet(model: Model, notices: [Notice], sheet: Str) -> List<(P
     expect heading[1..].map(line => "{line.trim()}") == cautions_at(model, notices, place)
 
     var items = copy model.lying_at(place), seen = Set<Batch>()
+    if is_after_recall { items = left_by_recall(items, notices) }
     for entry in entries[1..] {
-      (batch, count) = follow_entry(edit items, notices, entry.lines())
+      lines = entry.lines().filter(line => not (is_after_recall and line.ends_with(mark)))
+      (batch, count) = follow_entry(edit items, notices, lines)
       expect seen.add(batch)
       picked.append(List.filled(count, (place, batch)))
     }
   }
 
   picked
+}
+
+fn has_any_recalled(items: [Item], notices: [Notice]) -> Bool {
+  units_in(items).any(batch => is_recalled(notices, batch))
+}
+
+// The recall's worker takes every recalled unit away, and opens only the packages that hold one.
+fn left_by_recall(items: [Item], notices: [Notice]) -> List<Item> {
+  items.flat_map(item => if has_any_recalled([item], notices) {
+    left_by_recall(item.contents(), notices)
+  } else {
+    [item]
+  })
 }
 
 // The worker could lay hands on anything that's in the container, or in another inside it.
@@ -49,17 +74,18 @@ fn follow_entry(edit items: List<Item>, notices: [Notice], lines: [Str]) -> (Bat
     first_step += 1
   }
 
-  units = lines[first_step..].flat_map(step => carry_out(edit items, step.trim(), batch))
+  units = lines[first_step..].flat_map(step => carry_out(edit items, notices, step.trim(), batch))
   expect lines[0] == "{units.size} {batch.text}"
   expect units.size > 0 and units == List.filled(units.size, batch)
   (batch, units.size)
 }
 
 // Returns the units that the step takes out of the container.
-fn carry_out(edit items: List<Item>, step: Str, batch: Batch) -> List<Batch> {
+fn carry_out(edit items: List<Item>, notices: [Notice], step: Str, batch: Batch) -> List<Batch> {
   match step.words().list() {
     ["open", count, ..] => {
-      packages = lift_named(edit items, number(count), step.trim_prefix("open "))
+      packages = lift_named(edit items, number(count), step.trim_prefix("open ").trim_suffix(mark))
+      expect step.ends_with(mark) == has_any_recalled(packages, notices)
       expect packages[0] is :package(_, _) and packages[0].copies_of(:unit(batch)) > 0
       for package in packages { items.append(package.contents()) }
       []
