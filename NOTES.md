@@ -1,9 +1,6 @@
 # Notes
 
 ## Open questions
-- **Which sheet is carried out first?** Both describe the stock as it is now, and neither says. If a
-  case has clean and recalled goods, whoever comes second is sent for a sealed case that's been
-  opened. The counts in each container are right either way.
 - **Should `lot B# 1` be lot B and a comment?** A space follows the `#`, but it touches the word
   before it. We refuse it, since `lot B# 1` and `lot B# 2` would merge, against rule 5.
 
@@ -17,6 +14,8 @@
    there.
 7. A file that's malformed or contradicts itself gives me no sheet, and I'm told where it's wrong.
 8. Whoever picks from a container is warned of every recalled lot anywhere inside it.
+9. Once the recall sheet is carried out, a worker can follow the pick sheet from the top, skipping
+   the marked steps, and finds everything.
 
 ## Other rules
 - A lot is a product and a code. The same code on another product is another lot.
@@ -31,13 +30,13 @@
 - A flagged lot isn't recalled. Both sheets flag it for a person to check, but it's picked like any
   other, with the usual exit code.
 - A recall that matches no stock isn't an error. The recall sheet lists it.
-- The recall sheet describes the stock as it is before the order is picked.
+- Both sheets describe the stock as it is before either is carried out. If any recalled unit is in
+  stock, the pick sheet says that the recall goes first, even if nothing is ordered.
 - The trail follows goods between labeled containers. `put` and `take` only show in the location, so
   a crate that goes from P1 to P2, by `put` or `move all`, has neither pallet in its trail.
 - Clean stock is picked from the containers in the order in which they were described.
 - A pick uses the largest whole packages that fit, and opens the smallest for the rest. A package
   with more than one lot is never pulled whole.
-- A container's steps can be carried out from the top. Each finds its package or units lying there.
 - Both sheets give a container's place along with every container that it's inside.
 - A container's own cautions come first. Then come those of each labeled container inside it, at any
   depth, in the order described. Each names only the container that directly has the lot, with `on`

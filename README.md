@@ -25,9 +25,12 @@ That prints [examples/sheets.txt](examples/sheets.txt), which has entries like t
         repacking.txt:2   12  moved from pallet P1 to box M1
         repacking.txt:6    5  moved from box M1 to box M2
 
-Workers follow a container's steps from the top. `--recalls` is required, so that it can't be
-forgotten, but its file may be empty. Without `--order`, only the recall sheet is printed. Both
-options can be repeated. No file is changed.
+The recall sheet is carried out first, and its worker opens only the packages that hold a recalled
+unit. Pickers then follow a container's steps from the top. They skip any `open` step that ends with
+`(unless opened for the recall)`, since its package held a recalled unit and is open by now.
+
+`--recalls` is required, so that it can't be forgotten, but its file may be empty. Without
+`--order`, only the recall sheet is printed. Both options can be repeated. No file is changed.
 
 | Exit code | Meaning |
 |-|-|
@@ -122,7 +125,7 @@ differently from its recall counts as clean, and can be picked.
 
 For generated histories of four containers, the sheets are checked against a model that tracks every
 unit and package (src/model*.tests). A worker in that model carries out the pick sheet line by line,
-and the recall sheet has to match the model's but for spacing.
+both before the recall and after it, and the recall sheet has to match the model's but for spacing.
 
 ## What's checked as it runs
 Counts that don't fit in 64 bits, and nesting more than 1,000 deep, are refused as they're read. Any

@@ -9,10 +9,11 @@ import ./stock { ContainerId, Holding }
 import ./warehouse { Warehouse }
 
 pub fn write(warehouse: Warehouse, order: Order, recalls: Recalls, picks: [Pick]) -> Text {
+  recalled = locate(warehouse.stock, recalls)
   var sheet = "PICK SHEET\n"
+  if not recalled.is_empty() { sheet.add("Carry out the recall sheet first.\n") }
   if order.is_empty() { return sheet + "\nNothing is ordered.\n" }
 
-  recalled = locate(warehouse.stock, recalls)
   cautions = cautions_for(warehouse, recalled, Set.of(picks.map(pick => pick.share.container)))
   lookalikes = recalls.lookalikes(picks.map(pick => pick.share))
   for container, picks_here in picks.group_by(pick => pick.share.container) {
@@ -21,7 +22,7 @@ pub fn write(warehouse: Warehouse, order: Order, recalls: Recalls, picks: [Pick]
       sheet.add(caution_text(warehouse, container, held))
     }
 
-    for pick in picks_here { sheet.add(pick_text(pick, lookalikes)) }
+    for pick in picks_here { sheet.add(pick_text(pick, recalls, lookalikes)) }
   }
 
   sheet + "\n" + summary(order, picks, recalled)
@@ -58,13 +59,17 @@ fn caution_text(warehouse: Warehouse, visited: ContainerId, held: Holding) -> Te
   "  CAUTION: don't pick {lot_text(held.lot)}, which is recalled{place}\n"
 }
 
-fn pick_text(pick: Pick, lookalikes: Map<Lot, List<Recall>>) -> Text {
+fn pick_text(pick: Pick, recalls: Recalls, lookalikes: Map<Lot, List<Recall>>) -> Text {
   var text = "  [ ] {pick.share.units.with_commas()} {lot_text(pick.share.lot)}\n"
   for recall in lookalikes.get(pick.share.lot) else [] {
     text.add("        CHECK first: this resembles {recall.text()}, which is recalled\n")
   }
 
-  for stack in pick.opened { text.add("        open {stack_text(stack)}\n") }
+  for stack in pick.opened {
+    mark = if recalls.reach(stack.goods) { " (unless opened for the recall)" } else { "" }
+    text.add("        open {stack_text(stack)}{mark}\n")
+  }
+
   for stack in pick.pulled {
     text.add(
       "        pull {if stack.goods is :unit(_) { "{stack.count} loose" } else { stack_text(stack) }}\n"

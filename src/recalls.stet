@@ -1,5 +1,5 @@
 // The recalled lots, and where their units are.
-import ./goods { Lot }
+import ./goods { Goods, Lot }
 import ./notation { read_lot_code, read_product }
 import ./stock { Holding, Stock, held_at }
 import ./syntax { Reader }
@@ -21,6 +21,14 @@ pub fn Recalls.cover(self, lot: Lot) -> Bool {
 
   @listed.has(Recall { product: lot.product, code: lot.code })
     or @listed.has(Recall { product: none, code: lot.code })
+}
+
+// Says whether these goods are a recalled unit, or hold one at any depth.
+pub fn Recalls.reach(self, goods: Goods) -> Bool {
+  match goods {
+    :unit(lot) => @cover(lot)
+    :package(_, inner) => inner.any(stack => @reach(stack.goods))
+  }
 }
 
 // Each line is `PRODUCT lot CODE` or `lot CODE`.
