@@ -410,6 +410,52 @@ test "a lot code isn't cut short at a `#`, in a stock file or in a recall" with 
   })
 }
 
+test "counts and totals may have commas, as on the sheets, and a total may be 0" with scenarios {
+  sheets = """
+    PICK SHEET
+
+    From pallet P1
+      [ ] 1,008 beans lot A
+            pull 42 cases of 24 beans lot A
+      [ ] 1,700 rice lot R
+            pull 1700 loose
+
+    Product  Ordered  Picked
+    beans      1,008   1,008
+    rice       2,000   1,700  SHORT by 300 (no more in stock)
+
+
+    RECALL SHEET
+
+    No lots are recalled.
+
+    """
+
+  with_files(() => {
+    write_file(
+      "s",
+      """
+        pallet P1 \{
+          45 cases of 24 beans lot A = 1,080
+          1 corn lot 7,200 rice lot R
+          1,500 rice lot R
+        } = 2,781
+        box M \{} = 0
+        """,
+    )
+    write_file("o", "1,008 beans\n2,000 rice\n")
+    expect run_command("s -r empty -o o") == CommandResult { exit_code: 4, stdout: sheets }
+
+    line = "pallet P1 \{ 45 cases of 24 beans lot A = 10,80 }"
+    write_file("s", line)
+    expect run_command("s -r empty -o o") == refused(
+      1,
+      "s:1:42: a comma in a number goes between groups of three digits, as in 1,080,"
+        + " and one after a number needs a space\n  {line}\n  {" ".repeat(41)}^",
+    )
+  })
+}
+
 fn refused_as_copy(name: Str, original: Str) -> CommandResult {
   refused(
     2,
