@@ -72,7 +72,8 @@ test "malformed goods are refused" {
   expect refusal("0 beans lot A") == "f:1:1: a count has to be at least 1"
   expect refusal("-1 beans lot A") == "f:1:1: expected a count, but found `-1`"
   expect refusal("2.5 beans lot A") == "f:1:1: expected a count, but found `2.5`"
-  expect refusal("1,200 beans lot A") == "f:1:2: expected a product, but found `,`"
+  expect refusal("0,000 beans lot A") == "f:1:1: a count has to be at least 1"
+  expect refusal("1, 200 beans lot A") == "f:1:2: expected a product, but found `,`"
   expect refusal("6 lot A") == "f:1:3: expected a product, but found `lot`"
   expect refusal("6 cases beans lot A") == "f:1:9: expected `of` or `\{`, but found `beans`"
   expect refusal("4 sleeves of 6 beans lot A")
@@ -94,6 +95,7 @@ test "a stated total has to be right" {
 test "what's too large or too deep to count is refused" {
   text = each(
     "9223372036854775808 beans lot A",
+    "9,223,372,036,854,775,808 beans lot A",
     "4294967296 cases of 2147483648 beans lot A",
     "1 case \{ 9223372036854775807 beans lot A, 1 beans lot A }",
   )

@@ -1,3 +1,6 @@
+import ./goods { Count }
+import ./samples
+
 // Applies the files in turn, and returns a line for each holding, or else the mistake.
 fn outcome(files: [Str]) -> Text {
   var warehouse = Warehouse()
@@ -84,6 +87,52 @@ test "a stated total is checked wherever it stands, whether it's too high or too
     column = before.lines()[1].size + 1
     expect result == "f1:2:{column}: the total is given as {stated}, but the counts come to 6"
   }
+}
+
+test "a number is read as the sheets print it, in every place that has one" (count: Count) {
+  n = count.with_commas()
+  expect outcome([
+    "box A \{ {n} packs of 1 corn lot A = {n}, box B } = {n}",
+    "open {n} packs of 1 corn lot A in A\nmove {n} corn lot A = {n} from A to B",
+  ]) == "box B, in box A: {count} corn lot A"
+  expect outcome(["box A \{ 1 case of {n} corn lot A }"]) == "box A: {count} corn lot A"
+  expect samples.order_of("{n} corn").get("corn") == count
+}
+
+test "commas anywhere else in a number are refused, and never change what's read" {
+  digits = "1234567"[..each(1..=7)]
+  var written = "1"
+  for digit in digits[1..].chars { written.add("{each("", ",")}{digit}") }
+
+  number = digits.to_int() else panic("these are digits")
+  (before, after) = each(
+    ("box A \{ ", " corn lot A }"),
+    ("box A \{ {digits} corn lot A = ", ", box B }"),
+    ("box A \{ {digits} corn lot A } = ", ""),
+  )
+
+  result = outcome([before + written + after])
+  if written == digits or written == number.with_commas() {
+    expect result == "box A: {number} corn lot A"
+  } else {
+    expect result.starts_with("f1:1:{before.size + 1}: a comma in a number")
+  }
+}
+
+test "a comma after a total needs a space before a count, but ends a lot code or a label" {
+  total = each("6,5", "6,500x", "6,500.0", "6,000,5")
+  expect outcome(["box A \{ 6 corn lot A = {total} rice lot R }"])
+    .starts_with("f1:1:24: a comma in a number")
+  expect outcome([
+    "box A \{ 6 corn lot 7 = 6, 500 rice lot 8,1,000 oats lot 9,box 1,200 peas lot 2 }",
+  ]) == "box A: 6 corn lot 7\nbox A: 500 rice lot 8\nbox A: 1000 oats lot 9\nbox A: 200 peas lot 2"
+}
+
+test "a total of 0 is accepted just if it's true" {
+  expect outcome([each("box M \{} = 0", "box M = 0", "crate C \{ box M \{} = 0 } = 0")]) == ""
+  expect outcome(["box M \{ 5 corn lot A } = 0"])
+    == "f1:1:26: the total is given as 0, but the counts come to 5"
+  expect outcome(["box M \{} = 1"]) == "f1:1:12: the total is given as 1, but the counts come to 0"
 }
 
 test "a line has one statement, and a word in quotes is never a keyword" {
