@@ -49,7 +49,9 @@
 - A package with no label can't be empty, or hold a labeled container.
 - If the destination of `move all` is inside the source, it stays where it is, and so does any
   container that it's in, with all that that holds.
-- Counts in files have no commas. `= 1,080` is read as a total of 1, and so refused.
+- A count or total that runs straight into a comma and a digit is read as one number, and refused
+  unless it's grouped in threes. So in a list, `= 6,5 corn lot A` needs a space after its comma.
+  A lot code or a label ends at a comma, so `lot 7,200 rice lot R` is lot 7 and then 200 rice.
 - A product that's called `lot`, or by a kind of container such as `bags`, needs quotes.
 - Invisible characters in a name are refused. Spaces in a quoted name count as one.
 - The whole stock can have at most 2^63 - 1 units, and a description can nest 1,000 deep. Both are

@@ -66,7 +66,8 @@ with a comment. Write `lot "B # 1"`.
     box M2
 
 What's between a container's braces was donated in it. So describe a box for repacking as empty,
-like M1, and then move goods to it. `= 960` is an optional total of units, which is checked. The
+like M1, and then move goods to it. `= 960` is an optional total of units, which is checked, and
+is 0 for an empty box. A count or a total, here or in an order, may have commas as in `1,080`. The
 kinds of container are pallet, box, case, pack, bag, carton, crate and tray, and any can hold any.
 
 They also say what volunteers did:

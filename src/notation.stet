@@ -15,16 +15,37 @@ pub fn kind_named(token: Token) -> Kind? {
 }
 
 pub fn read_count(edit reader: Reader) -> Count {
-  token = reader.next
-  if token.form is not :word or not token.text.bytes.all(byte => byte.is_digit()) {
-    fail reader.expected("a count")
-  }
-
-  number = token.text.to_int() else fail too_many(token.at)
-  count = Count.of(number) else fail mistake(token.at, "a count has to be at least 1")
+  number = next_number(edit reader)
+  count = Count.of(number) else fail mistake(reader.next.at, "a count has to be at least 1")
   _ = reader.advance()
   count
 }
+
+// Returns the number that comes next, without passing it. It may have commas, as in `1,080`.
+fn next_number(edit reader: Reader) -> Int {
+  if reader.next.form is not :word or not is_digits(reader.next.text) {
+    fail reader.expected("a count")
+  }
+
+  reader.join_digit_groups()
+  token = reader.next
+  groups = token.text.split(',').list()
+  if groups.size > 1 and not are_thousands(groups) {
+    fail mistake(
+      token.at,
+      "a comma in a number goes between groups of three digits, as in 1,080,"
+        + " and one after a number needs a space",
+    )
+  }
+
+  groups.join("").to_int() else fail too_many(token.at)
+}
+
+fn are_thousands(groups: [Str]) -> Bool {
+  groups[0].size <= 3 and groups[1..].all(group => group.size == 3 and is_digits(group))
+}
+
+fn is_digits(text: [u8]) -> Bool { text.all(byte => byte.is_digit()) }
 
 pub fn too_many(at: Size) -> syntax.Mistake {
   mistake(at, "this makes more than {Int.max_value().with_commas()} units, which can't be counted")
@@ -72,7 +93,8 @@ pub fn read_stack(edit reader: Reader, depth: Int = 0) -> Stack {
 pub fn check_stated_total(edit reader: Reader, actual: Int) {
   if not reader.eat("=") { return }
   at = reader.next.at
-  stated = read_count(edit reader)
+  stated = next_number(edit reader)
+  _ = reader.advance()
   if stated != actual {
     fail mistake(at, "the total is given as {stated}, but the counts come to {actual}")
   }

@@ -70,6 +70,15 @@ pub fn Reader.new(text: Str) -> Reader {
 
 pub fn Reader.advance(edit self) -> Token { replace(edit @next, scan_token(edit @scanner)) }
 
+// Makes the next word go on past each comma that has a digit straight after it, as in `1,080`. Only
+// the parser knows that the word is a number, and not a lot code or a label that ends at the comma.
+pub fn Reader.join_digit_groups(edit self) {
+  while @scanner.rest.bytes is [',', '0'..='9', ..] {
+    _ = @scanner.eat(",")
+    @next.text.add(",{scan_token(edit @scanner).text}")
+  }
+}
+
 // Passes the next token if it's this keyword, in any case, or this punctuation.
 pub fn Reader.eat(edit self, text: Str) -> Bool {
   if @next.form is not (:word | :punctuation) or not @next.text.equals_no_case_ascii(text) {
