@@ -105,8 +105,12 @@ These hold for any stock, order and recalls, once they've been read:
   exactly its count, all of one lot.
 - The picks never take more of a lot than their container has. Each product gets what was ordered,
   or else all of its clean stock, and the order counts as short just when some product got less.
-- The planned steps can be carried out in order. Whatever is to be opened or pulled is lying in its
-  container by then, and isn't still sealed in something else.
+- In the stock as it's recorded, the planned steps can be carried out in order. Whatever is to be
+  opened or pulled is lying in its container by then, and isn't still sealed in something else.
+- Of the recalled goods that were found, those chosen for a container's cautions are just the ones
+  that are in it, or in a labeled container inside it at any depth.
+- The test for marking an `open` step says yes just if the package holds a recalled unit, at any
+  depth.
 
 And of the command as a whole:
 - No sheet is printed after a file couldn't be read, or a mistake was found in one.
@@ -118,11 +122,12 @@ guess if a volunteer opened a package and no line says which (see NOTES.md). A l
 differently from its recall counts as clean, and can be picked.
 
 ## What's only tested
-- Reading the files, finding their mistakes, and the messages and exit codes.
+- Reading the files, finding their mistakes and stray copies, and the messages and exit codes.
 - Which container stands in which, and when a move or an `open` of sealed packages is refused.
 - Which containers are picked from first, and which packages get opened or pulled whole.
-- The text of both sheets, including the order of the printed steps, the locations, the trails and
-  the warnings about recalled and similar lots.
+- That a picker who comes after the recall, and skips the marked steps, still finds everything.
+- The text of both sheets, including the order of the printed steps, their marks, the locations, the
+  trails, and the printing of the warnings about recalled and similar lots.
 
 For generated histories of four containers, the sheets are checked against a model that tracks every
 unit and package (src/model*.tests). A worker in that model carries out the pick sheet line by line,

@@ -44,9 +44,35 @@ fn cautions_for(
   recalled: [Holding],
   visited: Set<ContainerId>,
 ) -> Map<ContainerId, List<Holding>> {
+  // A picker is warned of the recalled goods that are anywhere inside the container, and no others.
+  claim every container in visited {
+    every held: Holding {
+      (result.get(container) else []).has(held)
+        == (recalled.has(held) and warehouse.encloses(container, held.container))
+    }
+  }
+
   var cautions = recalled.group_by(held => held.container)
-  for held in recalled {
-    for outer in warehouse.around(held.container) {
+  for at, held in recalled {
+    invariant every container in visited {
+      every other: Holding {
+        (cautions.get(container) else []).has(other)
+          == (recalled.has(other) and other.container == container
+            or recalled[..at].has(other) and warehouse.encloses(container, other.container))
+      }
+    }
+
+    spec before = cautions
+    outers = warehouse.around(held.container)
+    for step, outer in outers {
+      invariant every container in visited {
+        every other: Holding {
+          (cautions.get(container) else []).has(other)
+            == ((before.get(container) else []).has(other)
+              or other == held and outers[..step].has(container))
+        }
+      }
+
       if visited.has(outer) { cautions.get_or_insert(outer, []).push(held) }
     }
   }

@@ -1,5 +1,5 @@
 // The recalled lots, and where their units are.
-import ./goods { Goods, Lot }
+import ./goods { Goods, Lot, units_in }
 import ./notation { read_lot_code, read_product }
 import ./stock { Holding, Stock, held_at }
 import ./syntax { Reader }
@@ -16,6 +16,10 @@ pub spec fn is_recalled(recalls: Recalls, lot: Lot) -> Bool {
   }
 }
 
+pub spec fn holds_recalled(recalls: Recalls, goods: Goods) -> Bool {
+  any lot: Lot { is_recalled(recalls, lot) and units_in(goods, lot) > 0 }
+}
+
 pub fn Recalls.cover(self, lot: Lot) -> Bool {
   claim result == is_recalled(self, lot)
 
@@ -25,6 +29,8 @@ pub fn Recalls.cover(self, lot: Lot) -> Bool {
 
 // Says whether these goods are a recalled unit, or hold one at any depth.
 pub fn Recalls.reach(self, goods: Goods) -> Bool {
+  claim result == holds_recalled(self, goods)
+
   match goods {
     :unit(lot) => @cover(lot)
     :package(_, inner) => inner.any(stack => @reach(stack.goods))

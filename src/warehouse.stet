@@ -67,6 +67,11 @@ spec fn is_inside(levels: [Level], containers: [Container], id: Int, other: Int)
     and is_inside(levels, containers, outer, other)
 }
 
+// Says whether `id` is `outer`, or is inside it at any depth.
+pub spec fn Warehouse.encloses(self, outer: Int, id: Int) -> Bool {
+  is_inside(@levels, @containers, id, outer)
+}
+
 spec fn donated(history: [Transfer], lot: Lot) -> Int {
   history.sum(transfer => if transfer.from is none { units_among(transfer.stacks, lot) } else { 0 })
 }
@@ -172,8 +177,18 @@ pub fn Warehouse.is_within(self, id: ContainerId, other: ContainerId) -> Bool {
 
 // The containers that `id` is inside, from the nearest outward.
 pub fn Warehouse.around(self, id: ContainerId) -> List<ContainerId> {
+  require id < @containers.size
+  claim every other: ContainerId { result.has(other) == (other != id and @encloses(other, id)) }
+
   var outers = List<ContainerId>(), at = id
   while @containers[at].outer is some(outer) {
+    invariant every other: ContainerId {
+      (other == id or outers.has(other) or @encloses(other, at)) == @encloses(other, id)
+    }
+
+    invariant at == id or outers.has(at)
+    invariant not outers.has(id) and at < @levels.size and @levels[at].depth <= @levels[id].depth
+
     outers.push(outer)
     at = outer
   }
