@@ -288,6 +288,22 @@ test "a case that the recall opens is marked, and a clean pack that's in it isn'
   })
 }
 
+test "each package on the way to a recalled unit is marked, however deep it is" with scenarios {
+  tray = "tray of \{ 1 bag of 1 beans lot B, 1 pack of 2 corn lot C }"
+  with_files(() => {
+    write_file("order", "1 corn")
+    write_file("stock", "pallet P \{ 1 carton of 1 case of 1 {tray} }")
+    expect unpadded(run_command("stock -r recalls -o order").stdout)[4..10] == [
+      "[ ] 1 corn lot C",
+      "open 1 carton of 1 case of 1 {tray} (unless opened for the recall)",
+      "open 1 case of 1 {tray} (unless opened for the recall)",
+      "open 1 {tray} (unless opened for the recall)",
+      "open 1 pack of 2 corn lot C",
+      "pull 1 loose",
+    ]
+  })
+}
+
 test "the recall sheet is to go first just if it finds something, even with no picks"
     with scenarios {
   with_files(() => {
