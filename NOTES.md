@@ -1,8 +1,7 @@
 # Notes
 
 ## Open questions
-- **Should `lot B# 1` be lot B and a comment?** A space follows the `#`, but it touches the word
-  before it. We refuse it, since `lot B# 1` and `lot B# 2` would merge, against rule 5.
+None.
 
 ## Rules that must always hold
 1. Counts multiply out exactly, however deep the packing goes.
@@ -16,10 +15,15 @@
 8. Whoever picks from a container is warned of every recalled lot anywhere inside it.
 9. Once the recall sheet is carried out, a worker can follow the pick sheet from the top, skipping
    the marked steps, and finds everything.
+10. Every unit that arrived is here, shipped or discarded, and nobody is sent for one that has left.
+11. A recall names every agency that got the lot, with its exact count, however the goods were
+    packed.
+12. What `--ship-to` prints is accepted as the next stock file, and removes just what the pick sheet
+    pulls, package for package.
 
 ## Other rules
 - A lot is a product and a code. The same code on another product is another lot.
-- If a repacking line takes units from a container that has the lot in several sorts of package,
+- If a line takes units from a container that has the lot in several sorts of package,
   loose goods are assumed to go first, and then the packages that hold the fewest, or in a tie the
   sort that has lain there longest. An `open` line says otherwise. A wrong guess can misdescribe the
   packaging, and so refuse a later move of a sealed package, but can't change how many units of a
@@ -29,11 +33,17 @@
   recall that it resembles.
 - A flagged lot isn't recalled. Both sheets flag it for a person to check, but it's picked like any
   other, with the usual exit code.
-- A recall that matches no stock isn't an error. The recall sheet lists it.
+- The CHECK list ends with a line for each flagged lot and each agency that got it. They're sorted by
+  product and code, and then as `call` lines are. What was discarded isn't listed.
+- A recall that matches no lot that ever arrived isn't an error. The recall sheet lists it.
+- Agencies are called in the order in which they first got the lot. Lots that have wholly left come
+  after those still here, sorted by product and then code, in byte order.
 - Both sheets describe the stock as it is before either is carried out. If any recalled unit is in
   stock, the pick sheet says that the recall goes first, even if nothing is ordered.
 - The trail follows goods between labeled containers. `put` and `take` only show in the location, so
   a crate that goes from P1 to P2, by `put` or `move all`, has neither pallet in its trail.
+- When a container leaves, the trail has a row for each labeled container that directly had the lot,
+  in the order described.
 - Clean stock is picked from the containers in the order in which they were described.
 - A pick uses the largest whole packages that fit, and opens the smallest for the rest. A package
   with more than one lot is never pulled whole.
@@ -52,7 +62,8 @@
 - A count or total that runs straight into a comma and a digit is read as one number, and refused
   unless it's grouped in threes. So in a list, `= 6,5 corn lot A` needs a space after its comma.
   A lot code or a label ends at a comma, so `lot 7,200 rice lot R` is lot 7 and then 200 rice.
-- A product that's called `lot`, or by a kind of container such as `bags`, needs quotes.
+- A product or an agency that's called `lot`, or by a kind of container such as `bags`, needs quotes.
+- `lot B# 1` is refused, though a space follows the `#`.
 - Invisible characters in a name are refused. Spaces in a quoted name count as one.
-- The whole stock can have at most 2^63 - 1 units, and a description can nest 1,000 deep. Both are
-  the machine's limits, and more is refused with a located error.
+- At most 2^63 - 1 units can arrive in all, counting those that have left, and a description can nest
+  1,000 deep. Both are the machine's limits, and more is refused with a located error.
