@@ -55,12 +55,16 @@ pub fn too_deep(at: Size) -> syntax.Mistake {
   mistake(at, "this is nested more than {max_nesting} deep")
 }
 
-pub fn read_product(edit reader: Reader) -> Text {
+pub fn read_product(edit reader: Reader) -> Text { read_name(edit reader, "a product") }
+
+pub fn read_agency(edit reader: Reader) -> Text { read_name(edit reader, "an agency") }
+
+fn read_name(edit reader: Reader, what: Str) -> Text {
   if reader.next.is_word("lot") or kind_named(reader.next) is not none {
-    fail reader.expected("a product")
+    fail reader.expected(what)
   }
 
-  unicode.name_key(reader.name("a product").text)
+  unicode.name_key(reader.name(what).text)
 }
 
 // Reads `lot CODE`.
@@ -176,6 +180,8 @@ pub fn product_text(product: Str) -> Text {
     product == "lot" or Kind.all.any(kind => product == kind.name or product == kind.plural)
   if is_reserved { "\"{product}\"" } else { code_text(product) }
 }
+
+pub fn agency_text(agency: Str) -> Text { product_text(agency) }
 
 pub fn code_text(code: Str) -> Text {
   if is_one_word(code) { code } else { "\"{code}\"" }

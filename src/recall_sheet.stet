@@ -1,7 +1,7 @@
 // The sheet that says where each recalled lot is, and how it got there.
 import unicode
 import ./goods { Lot, Stack, tally }
-import ./notation { lot_text, stack_text }
+import ./notation { agency_text, lot_text, stack_text }
 import ./packing
 import ./recalls { Recalls, locate }
 import ./stock { Holding }
@@ -61,7 +61,7 @@ fn packaging_text(stack: Stack) -> Text {
   if stack.goods is :unit(_) { "loose" } else { "in {stack_text(stack)}" }
 }
 
-// For each recalled lot, a row for each line of the files that brought or moved some of it.
+// For each recalled lot, a row for each line of the files that brought, moved or took some of it.
 fn trails_of(warehouse: Warehouse, recalls: Recalls) -> Map<Lot, List<List<Text>>> {
   var trails = Map<Lot, List<List<Text>>>()
   for transfer in warehouse.history {
@@ -76,6 +76,10 @@ fn trails_of(warehouse: Warehouse, recalls: Recalls) -> Map<Lot, List<List<Text>
 }
 
 fn route_text(warehouse: Warehouse, transfer: Transfer) -> Text {
-  from = transfer.from else return "arrived with {warehouse.name(transfer.to)}"
-  "moved from {warehouse.name(from)} to {warehouse.name(transfer.to)}"
+  match transfer.route {
+    :arrived(into) => "arrived with {warehouse.name(into)}"
+    :moved(from, to) => "moved from {warehouse.name(from)} to {warehouse.name(to)}"
+    :left(from, :shipped(agency)) => "shipped from {warehouse.name(from)} to {agency_text(agency)}"
+    :left(from, :discarded) => "discarded from {warehouse.name(from)}"
+  }
 }

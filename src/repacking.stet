@@ -26,7 +26,9 @@ pub fn apply_line(edit warehouse: Warehouse, edit reader: Reader, source: Source
   } else if reader.eat("take") {
     apply_take(edit warehouse, edit reader)
   } else {
-    fail reader.expected("`move`, `open`, `put`, `take` or a container such as `pallet P1`")
+    fail reader.expected(
+      "`move`, `open`, `put`, `take`, `ship`, `discard` or a container such as `pallet P1`"
+    )
   }
 }
 
@@ -93,7 +95,7 @@ fn read_route(warehouse: Warehouse, edit reader: Reader) -> (ContainerId, Contai
   (from, to)
 }
 
-fn read_label(warehouse: Warehouse, edit reader: Reader) -> ContainerId {
+pub fn read_label(warehouse: Warehouse, edit reader: Reader) -> ContainerId {
   at = reader.next.at
   label = read_code(edit reader, "a label")
   warehouse.find(label)
@@ -101,7 +103,7 @@ fn read_label(warehouse: Warehouse, edit reader: Reader) -> ContainerId {
 }
 
 // Shows how the container has those lots packed, since the line may only have misdescribed that.
-fn too_few(
+pub fn too_few(
   warehouse: Warehouse,
   place: ContainerId,
   wanted: Stack,

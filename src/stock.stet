@@ -86,6 +86,26 @@ spec fn direction(container: Int, from: Int, to: Int) -> Int {
   if container == to { 1 } else if container == from { -1 } else { 0 }
 }
 
+pub fn Stock.remove(edit self, from: ContainerId, stack: Stack) {
+  claim if fails { self == old self }
+  claim if stack.goods is :unit(lot) { fails == ((old self).units_at(from, lot) < stack.count) }
+  claim if succeeds {
+    every lot: Lot {
+      @units(lot) == (old self).units(lot) - units_among([stack], lot)
+    }
+  }
+
+  claim if succeeds {
+    every container: Int, lot: Lot {
+      @units_at(container, lot)
+        == (old self).units_at(container, lot)
+          - if container == from { stack.count * units_in(stack.goods, lot) } else { 0 }
+    }
+  }
+
+  packing.take_out(edit @contents[from], stack)
+}
+
 pub fn Stock.open(edit self, place: ContainerId, packages: Stack) {
   claim every lot: Lot { @units(lot) == (old self).units(lot) }
   claim every container: Int, lot: Lot {

@@ -1,6 +1,8 @@
-// Reads the files that describe pallets and repacking, and applies each statement as it's read.
+// Reads the files that describe pallets and what became of them, and applies each statement as it's
+// read.
 import scan
 import ./goods { Kind }
+import ./leaving
 import ./notation { kind_named, read_code, read_list, read_stack }
 import ./repacking
 import ./stock { ContainerId }
@@ -17,6 +19,8 @@ pub fn apply(edit warehouse: Warehouse, file_name: Str, text: Str) {
   while reader.find_line() {
     if kind_named(reader.next) is some(kind) {
       read_container(edit warehouse, edit reader, file, kind, none, 0)
+    } else if leaving.starts_line(reader) {
+      leaving.apply_line(edit warehouse, edit reader, file.source(reader.next.at))
     } else {
       source = file.source(reader.next.at)
       repacking.apply_line(edit warehouse, edit reader, source)

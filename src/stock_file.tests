@@ -232,3 +232,52 @@ test "a container can't be inside itself, or leave a place where it isn't" {
   expect outcome([boxed, "take M1 from P2"])
     == "f2:1:14: pallet P2 doesn't hold box M1, on pallet P1"
 }
+
+test "units and sealed packages are shipped or discarded" {
+  lines = """
+    ship 30 beans lot A from P1 to "Hope Pantry"
+    DISCARD 2 packs of 6 beans lot A = 12 from P1
+    Ship 1 case of \{ 3 corn lot A, 3 beans lot B } from P1 to Hope
+    discard 3 corn lot A from P1
+    """
+
+  expect after_delivery(lines) == "pallet P1: 198 beans lot A\npallet P1: 3 beans lot B"
+}
+
+test "goods that leave have the mistakes of a move" {
+  goods = each(
+    "241 beans lot A from P1",
+    "1 case of 24 beans lot A from P1",
+    "1 beans lot A from M1",
+    "1 beans lot A from M3",
+    "0 beans lot A from P1",
+    "2 packs of 6 beans lot A = 13 from P1",
+    "1 beans lot A in P1",
+  )
+
+  refusal = after_delivery("move    {goods} to M2")
+  expect refusal.starts_with("f2:1:")
+  expect after_delivery(each("ship    {goods} to Hope", "discard {goods}")) == refusal
+}
+
+test "what's shipped needs an agency, and what's discarded has none" {
+  goods = "1 corn lot A from P1"
+  expect after_delivery("ship {goods}") == "f2:1:26: expected `to`, but found the end of the file"
+  expect after_delivery("ship {goods} to box") == "f2:1:30: expected an agency, but found `box`"
+  expect after_delivery("ship {goods} to St Mary")
+    == "f2:1:33: expected the end of the line, but found `Mary`"
+  expect after_delivery("discard {goods} to Hope")
+    == "f2:1:30: expected the end of the line, but found `to`"
+}
+
+test "a package that was opened for a shipment is no longer sealed" {
+  text = """
+    pallet P1 \{ 2 cases of 6 beans lot A }
+    ship 1 beans lot A from P1 to Hope
+    discard 2 cases of 6 beans lot A from P1
+    """
+
+  expect outcome([text])
+    == "f1:3:9: this needs 2 cases of 6 beans lot A, but by now pallet P1 has 1"
+      + " (it holds 1 case of 6 beans lot A, 5 beans lot A)"
+}

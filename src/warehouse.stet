@@ -9,8 +9,16 @@ pub type Source = Text
 
 pub data Container { kind: Kind, label: Text, described_at: Source, outer: ContainerId? = none }
 
-// Goods that went into a container. They came from no container if they were donated in it.
-pub data Transfer { source: Source, from: ContainerId?, to: ContainerId, stacks: List<Stack> }
+// How goods left the warehouse.
+pub type Fate = shipped(agency: Text) | discarded
+
+pub type Route =
+  | arrived(into: ContainerId)
+  | moved(from: ContainerId, to: ContainerId)
+  | left(from: ContainerId, Fate)
+
+// Goods that went into a container, or came out of one.
+pub data Transfer { source: Source, route: Route, stacks: List<Stack> }
 
 pub type Warehouse {
   pub readonly containers: List<Container> = [],
@@ -20,8 +28,10 @@ pub type Warehouse {
   inner: List<Set<ContainerId>> = [],  // For each container, those whose `outer` it is.
   levels: ProofOnly<List<Level>> = proof_only([]),  // For each container, at least its depth.
 }
-  // The stock of each lot is what was donated, whatever has been done with it since.
-  claim every lot: Lot { @stock.units(lot) == donated(@history, lot) }
+  // Every unit that was donated is here or has left, whatever has been done with it since.
+  claim every lot: Lot {
+    @stock.units(lot) + departed(@history, lot) == donated(@history, lot)
+  }
 
   // The history accounts for every unit in every container, so a trail has no gaps.
   claim every container: Int, lot: Lot {
@@ -73,15 +83,37 @@ pub spec fn Warehouse.encloses(self, outer: Int, id: Int) -> Bool {
 }
 
 spec fn donated(history: [Transfer], lot: Lot) -> Int {
-  history.sum(transfer => if transfer.from is none { units_among(transfer.stacks, lot) } else { 0 })
+  history.sum(transfer => if transfer.route is :arrived(_) {
+    units_among(transfer.stacks, lot)
+  } else {
+    0
+  })
+}
+
+spec fn departed(history: [Transfer], lot: Lot) -> Int {
+  history.sum(transfer => if transfer.route is :left(_, _) {
+    units_among(transfer.stacks, lot)
+  } else {
+    0
+  })
 }
 
 // The units that went into a container, less those that came out.
 spec fn traced_to(history: [Transfer], container: Int, lot: Lot) -> Int {
   history.sum(transfer => {
     units = units_among(transfer.stacks, lot)
-    went_in = if transfer.to == container { units } else { 0 }
-    came_out = if transfer.from is some(from) and from == container { units } else { 0 }
+    went_in = if transfer.route is :arrived(to) | :moved(_, to) and to == container {
+      units
+    } else {
+      0
+    }
+
+    came_out = if transfer.route is :moved(from, _) | :left(from, _) and from == container {
+      units
+    } else {
+      0
+    }
+
     went_in - came_out
   })
 }
@@ -108,12 +140,17 @@ pub fn Warehouse.add_container(edit self, take container: Container) -> Containe
 
 pub fn Warehouse.receive(edit self, into: ContainerId, stack: Stack, source: Source) {
   @stock.receive(into, stack)
-  @history.push(Transfer { source, from: none, to: into, stacks: [stack] })
+  @history.push(Transfer { source, route: :arrived(into), stacks: [stack] })
 }
 
 pub fn Warehouse.move(edit self, from: ContainerId, to: ContainerId, stack: Stack, source: Source) {
   @stock.move(from, to, stack)
-  @history.push(Transfer { source, from, to, stacks: [stack] })
+  @history.push(Transfer { source, route: :moved(from, to), stacks: [stack] })
+}
+
+pub fn Warehouse.send(edit self, from: ContainerId, stack: Stack, fate: Fate, source: Source) {
+  @stock.remove(from, stack)
+  @history.push(Transfer { source, route: :left(from, fate), stacks: [stack] })
 }
 
 // Labeled containers go along with the goods, except for one that `to` is, or is inside.
@@ -121,7 +158,7 @@ pub fn Warehouse.move_all(edit self, from: ContainerId, to: ContainerId, source:
   claim every lot: Lot { @stock.units(lot) == (old @stock).units(lot) }
 
   stacks = @stock.move_all(from, to)
-  @history.push(Transfer { source, from, to, stacks })
+  @history.push(Transfer { source, route: :moved(from, to), stacks })
   for id in @inner[from].keys() { _ = @put(id, to) }
 }
 
