@@ -98,8 +98,10 @@ fn read_route(warehouse: Warehouse, edit reader: Reader) -> (ContainerId, Contai
 pub fn read_label(warehouse: Warehouse, edit reader: Reader) -> ContainerId {
   at = reader.next.at
   label = read_code(edit reader, "a label")
-  warehouse.find(label)
+  id = warehouse.find(label)
     else fail mistake(at, "no container is labeled {code_text(label)} before this line")
+  if warehouse.departure_text(id) is some(departure) { fail mistake(at, departure) }
+  id
 }
 
 // Shows how the container has those lots packed, since the line may only have misdescribed that.

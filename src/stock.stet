@@ -106,6 +106,21 @@ pub fn Stock.remove(edit self, from: ContainerId, stack: Stack) {
   packing.take_out(edit @contents[from], stack)
 }
 
+// Returns what was removed.
+pub fn Stock.remove_all(edit self, from: ContainerId) -> List<Stack> {
+  claim result == (old @contents)[from]
+  claim every lot: Lot {
+    @units(lot) == (old self).units(lot) - units_among(result, lot)
+  }
+
+  claim every container: Int, lot: Lot {
+    @units_at(container, lot)
+      == if container == from { 0 } else { (old self).units_at(container, lot) }
+  }
+
+  replace(edit @contents[from], [])
+}
+
 pub fn Stock.open(edit self, place: ContainerId, packages: Stack) {
   claim every lot: Lot { @units(lot) == (old self).units(lot) }
   claim every container: Int, lot: Lot {

@@ -58,6 +58,10 @@ fn read_container(
   label_at = reader.next.at
   label = read_code(edit reader, "a label")
   if warehouse.find(label) is some(other) {
+    if warehouse.departure_text(other) is some(departure) {
+      fail mistake(label_at, "{departure}, and its label can't be used again")
+    }
+
     first_use = warehouse.containers[other].described_at
     fail mistake(label_at, "{warehouse.name(other)} already has this label, at {first_use}")
   }

@@ -281,3 +281,66 @@ test "a package that was opened for a shipment is no longer sealed" {
     == "f1:3:9: this needs 2 cases of 6 beans lot A, but by now pallet P1 has 1"
       + " (it holds 1 case of 6 beans lot A, 5 beans lot A)"
 }
+
+const nested = """
+  pallet P1 \{ 1 corn lot A, crate C1 \{ 2 corn lot A, box M1 \{ 4 corn lot A } } }
+  box M2 \{ 8 corn lot A }
+  """
+
+test "a labeled container leaves with all that's inside it by then" {
+  leave = each("ship crate C1 to Hope", "discard CRATE c1")
+  expect outcome([nested, leave]) == "pallet P1: 1 corn lot A\nbox M2: 8 corn lot A"
+  expect outcome([nested, "put M2 in M1", leave]) == "pallet P1: 1 corn lot A"
+  expect outcome([nested, "take M1 from P1", leave])
+    == "pallet P1: 1 corn lot A\nbox M1: 4 corn lot A\nbox M2: 8 corn lot A"
+}
+
+test "a container that leaves has to be called by its kind" {
+  kind = each("box", "crates")
+  expect outcome([nested, "discard {kind} C1"])
+    == "f2:1:9: this says `{kind}`, but the label is on crate C1"
+  expect outcome([nested, "ship box M9 to Hope"])
+    == "f2:1:10: no container is labeled M9 before this line"
+}
+
+test "no line can name a container that has left, or one that was inside it" {
+  (leave, how) =
+    each(("ship crate C1 to Hope", "shipped to hope"), ("discard crate C1", "discarded"))
+  (kind, label) = each(("crate", "C1"), ("box", "M1"))
+  (before, after) = each(
+    ("move 1 corn lot A from ", " to M2"),
+    ("move 1 corn lot A from M2 to ", ""),
+    ("move all from ", " to M2"),
+    ("move all from M2 to ", ""),
+    ("open 1 pack of 1 corn lot A in ", ""),
+    ("put ", " in M2"),
+    ("put M2 in ", ""),
+    ("take ", " from P1"),
+    ("take M2 from ", ""),
+    ("ship 1 corn lot A from ", " to Zion"),
+    ("discard 1 corn lot A from ", ""),
+    ("ship {kind} ", " to Zion"),
+    ("discard tray ", ""),
+  )
+
+  departure = "{kind} {label} was {how} at f2:1"
+  expect outcome([nested, leave, before + label + after]) == "f3:1:{before.size + 1}: {departure}"
+  expect outcome([nested, leave, "tray {label}"])
+    == "f3:1:6: {departure}, and its label can't be used again"
+}
+
+test "a container that has left doesn't leave again with the one that it stood in" {
+  expect outcome([nested, "discard box M1\nship pallet P1 to Hope\nput M1 in M2"])
+    == "f2:3:5: box M1 was discarded at f2:1"
+}
+
+test "a crate on a pallet that was shipped can't be filled" {
+  text = """
+    pallet P1 \{ 5 beans lot A, crate C1 \{ 2 corn lot C } }
+    box M1
+    ship pallet P1 to Hope
+    put M1 in C1
+    """
+
+  expect outcome([text]) == "f1:4:11: crate C1 was shipped to hope at f1:3"
+}

@@ -1,7 +1,7 @@
 // The labeled containers: what they're called, where they stand, what they hold and how it got
 // there.
 import ./goods { Kind, Lot, Stack, units_among }
-import ./notation { code_text }
+import ./notation { agency_text, code_text }
 import ./stock { ContainerId, Stock }
 
 // A line of an input file, as FILE:LINE.
@@ -11,6 +11,9 @@ pub data Container { kind: Kind, label: Text, described_at: Source, outer: Conta
 
 // How goods left the warehouse.
 pub type Fate = shipped(agency: Text) | discarded
+
+// How and when a labeled container left.
+pub data Departure { fate: Fate, source: Source }
 
 pub type Route =
   | arrived(into: ContainerId)
@@ -24,6 +27,7 @@ pub type Warehouse {
   pub readonly containers: List<Container> = [],
   pub readonly stock: Stock = Stock(),
   pub readonly history: List<Transfer> = [],
+  pub readonly gone: Map<ContainerId, Departure> = Map(),
   by_label: Map<Text, ContainerId> = Map(),
   inner: List<Set<ContainerId>> = [],  // For each container, those whose `outer` it is.
   levels: ProofOnly<List<Level>> = proof_only([]),  // For each container, at least its depth.
@@ -153,6 +157,17 @@ pub fn Warehouse.send(edit self, from: ContainerId, stack: Stack, fate: Fate, so
   @history.push(Transfer { source, route: :left(from, fate), stacks: [stack] })
 }
 
+// A labeled container leaves with all that's inside it.
+pub fn Warehouse.send_container(edit self, id: ContainerId, fate: Fate, source: Source) {
+  for from in @enclosed_by(id) {
+    stacks = @stock.remove_all(from)
+    @history.push(Transfer { source, route: :left(from, fate), stacks })
+    @gone[from] = Departure { fate, source }
+  }
+
+  @set_apart(id)
+}
+
 // Labeled containers go along with the goods, except for one that `to` is, or is inside.
 pub fn Warehouse.move_all(edit self, from: ContainerId, to: ContainerId, source: Source) {
   claim every lot: Lot { @stock.units(lot) == (old @stock).units(lot) }
@@ -233,6 +248,17 @@ pub fn Warehouse.around(self, id: ContainerId) -> List<ContainerId> {
   outers
 }
 
+// `id` and the containers inside it at any depth, in the order in which they were described.
+fn Warehouse.enclosed_by(self, id: ContainerId) -> List<ContainerId> {
+  var found = List<ContainerId>(), waiting: List<ContainerId> = [id]
+  while waiting.pop() is some(next) {
+    found.push(next)
+    waiting.extend(@inner[next].keys())
+  }
+
+  found.sorted()
+}
+
 pub fn Warehouse.open(edit self, place: ContainerId, packages: Stack) {
   @stock.open(place, packages)
 }
@@ -240,6 +266,17 @@ pub fn Warehouse.open(edit self, place: ContainerId, packages: Stack) {
 // Such as "box M1".
 pub fn Warehouse.name(self, id: ContainerId) -> Text {
   "{@containers[id].kind.name} {code_text(@containers[id].label)}"
+}
+
+// Such as "box M1 was shipped to hope at mon:3", or none if it's still here.
+pub fn Warehouse.departure_text(self, id: ContainerId) -> Text? {
+  departure = try @gone.get(id)
+  how = match departure.fate {
+    :shipped(agency) => "shipped to {agency_text(agency)}"
+    :discarded => "discarded"
+  }
+
+  "{@name(id)} was {how} at {departure.source}"
 }
 
 // Such as "in box M1" or "on pallet P2".
