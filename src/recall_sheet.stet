@@ -1,7 +1,8 @@
-// The sheet that says where each recalled lot is, and how it got there.
+// The sheet that says where each recalled lot is, who got some of it, and how it got there.
 import unicode
 import ./goods { Lot, Stack, tally }
 import ./notation { agency_text, lot_text, stack_text }
+import ./outflow { Outflow, outflows_in, shipments, units_shipped }
 import ./packing
 import ./recalls { Recalls, locate }
 import ./stock { Holding }
@@ -11,12 +12,23 @@ pub fn write(warehouse: Warehouse, recalls: Recalls) -> Text {
   var sheet = "RECALL SHEET\n"
   if recalls.listed.is_empty() { return sheet + "\nNo lots are recalled.\n" }
 
-  found = locate(warehouse.stock, recalls)
+  here = locate(warehouse.stock, recalls).group_by(held => held.lot)
+  outflows = outflows_in(warehouse.history)
   trails = trails_of(warehouse, recalls)
-  for lot, holdings in found.group_by(held => held.lot) {
+  lots =
+    here.keys() + in_order(outflows.keys().filter(lot => recalls.cover(lot) and not here.has(lot)))
+  for lot in lots {
+    holdings = here.get(lot) else []
     total = holdings.sum(held => Int(held.units))
-    sheet.add("\n{lot_text(lot)}: set aside {total.with_noun("unit", "units")}\n")
+    task = if total == 0 {
+      "none left here"
+    } else {
+      "set aside {total.with_noun("unit", "units")}"
+    }
+
+    sheet.add("\n{lot_text(lot)}: {task}\n")
     for held in holdings { sheet.add(holding_text(warehouse, held)) }
+    if outflows.get(lot) is some(outflow) { sheet.add(outflow_text(outflow, total)) }
     sheet.add("  Trail:\n")
     for row in unicode.format_table(trails[lot], [:left, :right]).lines() {
       sheet.add("    {row}\n")
@@ -24,11 +36,13 @@ pub fn write(warehouse: Warehouse, recalls: Recalls) -> Text {
   }
 
   sheet.add(lookalikes_text(warehouse, recalls))
-  unmatched = recalls.unmatched(found)
+  unmatched = recalls.unmatched(lots)
   if not unmatched.is_empty() { sheet.add("\nRecalled, but not in stock:\n") }
   for recall in unmatched { sheet.add("  {recall.text()}\n") }
   sheet
 }
+
+fn in_order(lots: [Lot]) -> List<Lot> { lots.sorted_by(lot => (lot.product[..], lot.code[..])) }
 
 fn holding_text(warehouse: Warehouse, held: Holding) -> Text {
   var text = "  [ ] {held.units.with_commas()} from {warehouse.location(held.container)}\n"
@@ -40,6 +54,19 @@ fn holding_text(warehouse: Warehouse, held: Holding) -> Text {
   }
 
   text
+}
+
+fn outflow_text(outflow: Outflow, here: Int) -> Text {
+  var text = ""
+  for (agency, units) in shipments(outflow) {
+    text.add("  [ ] call {agency_text(agency)}: {units.with_commas()} shipped\n")
+  }
+
+  shipped = units_shipped(outflow)
+  discarded: Int = outflow.get(:discarded) else 0
+  text
+    + "  Arrived {(here + shipped + discarded).with_commas()} = {here.with_commas()} here"
+    + " + {shipped.with_commas()} shipped + {discarded.with_commas()} discarded\n"
 }
 
 fn lookalikes_text(warehouse: Warehouse, recalls: Recalls) -> Text {

@@ -59,12 +59,12 @@ pub fn locate(stock: Stock, recalls: Recalls) -> List<Holding> {
   stock.holdings().filter(held => recalls.cover(held.lot))
 }
 
-// The recalls that name no lot that's in stock.
-pub fn Recalls.unmatched(self, found: [Holding]) -> List<Recall> {
+// The recalls that name none of these lots.
+pub fn Recalls.unmatched(self, found: [Lot]) -> List<Recall> {
   var matched = Set<Recall>()
-  for held in found {
-    _ = matched.add(Recall { product: held.lot.product, code: held.lot.code })
-    _ = matched.add(Recall { product: none, code: held.lot.code })
+  for lot in found {
+    _ = matched.add(Recall { product: lot.product, code: lot.code })
+    _ = matched.add(Recall { product: none, code: lot.code })
   }
 
   @listed.keys().filter(recall => not matched.has(recall))

@@ -26,7 +26,7 @@ test "a recall follows its units through several boxes" {
   recalls = parse("beans lot A\nlot A\ncorn lot A\nlot Z")
   found = locate(warehouse.stock, recalls)
   expect found.map(held => "{held.container}:{held.units}") == ["0:6", "1:4", "2:2"]
-  expect recalls.unmatched(found).map(recall => recall.text())
+  expect recalls.unmatched(found.map(held => held.lot)).map(recall => recall.text())
     == ["corn lot A", "lot Z of any product"]
 }
 
