@@ -733,6 +733,48 @@ test "every count of what has left has commas" with scenarios {
   })
 }
 
+test "the CHECK list ends with the lookalikes that were shipped" with scenarios {
+  stock = """
+    box M1 \{ 5 beans lot B101, 2 beans lot B-1O1, 1 beans lot B-0101 }
+    ship 1 beans lot B101 from M1 to Zion
+    ship 1 beans lot B101 from M1 to Hope
+    ship 2 beans lot B-1O1 from M1 to Hope
+    discard 1 beans lot B-0101 from M1
+    ship 1 beans lot B101 from M1 to Zion
+    """
+
+  sheets = """
+    RECALL SHEET
+
+    CHECK: these count as clean, but resemble recalled lots:
+      [ ] beans lot B101 at box M1 (like beans lot B-101)
+      [ ] beans lot B-1O1 shipped to hope (like beans lot B-101)
+      [ ] beans lot B101 shipped to zion (like beans lot B-101)
+      [ ] beans lot B101 shipped to hope (like beans lot B-101)
+
+    Recalled, but not in stock:
+      beans lot B-101
+
+    """
+
+  with_files(() => {
+    write_file("s", stock)
+    write_file("r", "beans lot B-101\n")
+    expect run_command("s -r r") == CommandResult { stdout: sheets }
+  })
+}
+
+test "a lookalike that has wholly left is flagged just if some was shipped" with scenarios {
+  with_files(() => {
+    write_file("s", "box M \{ 1 corn lot B }")
+    write_file("shipped", "ship box M to Hope")
+    write_file("discarded", "discard box M")
+    expect run_command("s shipped -r recalls").stdout
+      .contains("resemble recalled lots:\n  [ ] corn lot B shipped to hope (like beans lot B)\n\n")
+    expect not run_command("s discarded -r recalls").stdout.contains("CHECK")
+  })
+}
+
 type Notices = List<Notice> where it.size <= 3
 
 fn summary_row(product: Str, ordered: Int, missing: Int, held_back: Int) -> Text {

@@ -15,7 +15,7 @@ pub fn write(warehouse: Warehouse, order: Order, recalls: Recalls, picks: [Pick]
   if order.is_empty() { return sheet + "\nNothing is ordered.\n" }
 
   cautions = cautions_for(warehouse, recalled, Set.of(picks.map(pick => pick.share.container)))
-  lookalikes = recalls.lookalikes(picks.map(pick => pick.share))
+  lookalikes = recalls.lookalikes(picks.map(pick => pick.share.lot))
   for container, picks_here in picks.group_by(pick => pick.share.container) {
     sheet.add("\nFrom {warehouse.location(container)}\n")
     for held in cautions.get(container) else [] {

@@ -4,7 +4,7 @@ import ./goods { Lot, Stack, tally }
 import ./notation { agency_text, lot_text, stack_text }
 import ./outflow { Outflow, outflows_in, shipments, units_shipped }
 import ./packing
-import ./recalls { Recalls, locate }
+import ./recalls { Recall, Recalls, locate }
 import ./stock { Holding }
 import ./warehouse { Transfer, Warehouse }
 
@@ -35,7 +35,7 @@ pub fn write(warehouse: Warehouse, recalls: Recalls) -> Text {
     }
   }
 
-  sheet.add(lookalikes_text(warehouse, recalls))
+  sheet.add(lookalikes_text(warehouse, recalls, outflows))
   unmatched = recalls.unmatched(lots)
   if not unmatched.is_empty() { sheet.add("\nRecalled, but not in stock:\n") }
   for recall in unmatched { sheet.add("  {recall.text()}\n") }
@@ -69,19 +69,28 @@ fn outflow_text(outflow: Outflow, here: Int) -> Text {
     + " + {shipped.with_commas()} shipped + {discarded.with_commas()} discarded\n"
 }
 
-fn lookalikes_text(warehouse: Warehouse, recalls: Recalls) -> Text {
+fn lookalikes_text(warehouse: Warehouse, recalls: Recalls, outflows: Map<Lot, Outflow>) -> Text {
   holdings = warehouse.stock.holdings()
-  lookalikes = recalls.lookalikes(holdings)
-  if lookalikes.is_empty() { return "" }
-
-  var text = "\nCHECK: these count as clean, but resemble recalled lots:\n"
+  lookalikes = recalls.lookalikes(holdings.map(held => held.lot) + outflows.keys())
+  var lines = ""
   for held in holdings {
     similar = lookalikes.get(held.lot) else continue
-    names = similar.map(recall => recall.text()).join(", ")
-    text.add("  [ ] {lot_text(held.lot)} at {warehouse.location(held.container)} (like {names})\n")
+    lines.add(check_text(held.lot, "at {warehouse.location(held.container)}", similar))
   }
 
-  text
+  for lot in in_order(lookalikes.keys()) {
+    outflow = outflows.get(lot) else continue
+    for (agency, _) in shipments(outflow) {
+      lines.add(check_text(lot, "shipped to {agency_text(agency)}", lookalikes[lot]))
+    }
+  }
+
+  if lines.is_empty() { return "" }
+  "\nCHECK: these count as clean, but resemble recalled lots:\n{lines}"
+}
+
+fn check_text(lot: Lot, place: Str, similar: [Recall]) -> Text {
+  "  [ ] {lot_text(lot)} {place} (like {similar.map(recall => recall.text()).join(", ")})\n"
 }
 
 fn packaging_text(stack: Stack) -> Text {

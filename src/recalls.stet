@@ -72,17 +72,17 @@ pub fn Recalls.unmatched(self, found: [Lot]) -> List<Recall> {
 
 // Finds the clean lots that a slip of typing may have kept from being recalled, each with every
 // recall that it resembles. Any product counts, since two people may name one product differently.
-pub fn Recalls.lookalikes(self, holdings: [Holding]) -> Map<Lot, List<Recall>> {
+pub fn Recalls.lookalikes(self, lots: [Lot]) -> Map<Lot, List<Recall>> {
   by_outline = @listed.keys().group_by(recall => outline(recall.code))
   by_unpadded = @listed.keys().group_by(recall => outline(without_padding(recall.code)))
   var lookalikes = Map<Lot, List<Recall>>()
-  for held in holdings {
-    if @cover(held.lot) { continue }
+  for lot in lots {
+    if @cover(lot) { continue }
 
     // Codes are compared both ways, since B-1-01 may be a slip for B101 or for B-1-1.
-    var similar = Set.of(by_outline.get(outline(held.lot.code)) else [])
-    similar.extend(by_unpadded.get(outline(without_padding(held.lot.code))) else [])
-    if not similar.is_empty() { lookalikes[held.lot] = similar.keys() }
+    var similar = Set.of(by_outline.get(outline(lot.code)) else [])
+    similar.extend(by_unpadded.get(outline(without_padding(lot.code))) else [])
+    if not similar.is_empty() { lookalikes[lot] = similar.keys() }
   }
 
   lookalikes

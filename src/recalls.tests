@@ -31,7 +31,8 @@ test "a recall follows its units through several boxes" {
 }
 
 fn resembles(stocked: Str, recalled: Str) -> Bool {
-  not parse(recalled).lookalikes(warehouse_of("box M \{ 1 {stocked} }").stock.holdings()).is_empty()
+  lots = warehouse_of("box M \{ 1 {stocked} }").stock.holdings().map(held => held.lot)
+  not parse(recalled).lookalikes(lots).is_empty()
 }
 
 test "near misses are noticed" {
