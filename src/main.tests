@@ -1,6 +1,6 @@
 // These tests run the real main on a simulated machine.
 import server/scenarios { CommandResult, run_command, start_command, write_file }
-import ./model { Amount, History, Model, Place, Repacking }
+import ./model { Amount, Event, History, Model, Place, Repacking }
 import ./model_items { Batch }
 import ./model_recalls { Notice, is_recalled, recall_sheet_for, unpadded }
 import ./model_worker { follow_pick_sheet }
@@ -793,7 +793,23 @@ test "both sheets agree with a model that tracks every unit" (
   beans: Amount,
   corn: Amount,
 ) with scenarios {
-  model = Model(history)
+  check_sheets(Model(history), notices, beans, corn)
+}
+
+// After many more, nothing would be left to pick.
+type Events = List<Event> where it.size <= 10
+
+test "both sheets agree with the model once goods and containers have left" (
+  history: History,
+  events: Events,
+  notices: Notices,
+  beans: Amount,
+  corn: Amount,
+) with scenarios {
+  check_sheets(Model(history).after(events), notices, beans, corn)
+}
+
+fn check_sheets(model: Model, notices: Notices, beans: Amount, corn: Amount) {
   recalled = Batch.all.filter(batch => is_recalled(notices, batch))
   with_files(() => {
     write_file("stock", model.lines.join("\n"))

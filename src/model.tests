@@ -31,6 +31,20 @@ pub type Repacking =
   | put(Place, Place)
   | take_out(Place, Place)
 
+// Where goods go when they leave: how a line names the agency, and how the sheets do.
+pub table Outlet | written: Str?  | printed: Str? {
+  zion           | "Zion"         | "zion"
+  st_mary        | "\"ST  Mary\"" | "\"st mary\""
+  trash          | none           | none
+}
+
+// What may happen once goods have begun to leave.
+pub type Event =
+  | repacked(Repacking)
+  | units_leave(Amount, Batch, Place, Outlet)
+  | packages_leave(Few, which: u8, Place, Outlet)
+  | container_leaves(Place, Outlet)
+
 // `nests` says of each container whether the next is described between its braces.
 pub data History { nests: [Bool; 3], donations: List<Donation>, repackings: List<Repacking> }
 
@@ -57,13 +71,14 @@ fn pack_of(count: Few, batch: Batch) -> Item {
   sealed("pack", List.filled(count, Item.unit(batch)))
 }
 
-// Items that a line of the file brought or moved.
-pub data Trip { line: Int, route: Text, items: List<Item> }
+// Items that a line of the file brought, moved or took away.
+pub data Trip { line: Int, route: Text, items: List<Item>, outlet: Outlet? = none }
 
 // `lines` is the stock file that tells the history.
 pub type Model {
   contents: [List<Item>; 4] = [[], [], [], []],
   outers: Map<Place, Place> = Map(),
+  gone: Set<Place> = Set(),
   pub readonly lines: List<Text> = [],
   pub readonly trips: List<Trip> = [],
 }
@@ -116,6 +131,65 @@ fn Model.repack(edit self, repacking: Repacking) {
       _ = @outers.swap_remove(place)
     }
   }
+}
+
+pub fn Model.after(take self, events: [Event]) -> Model {
+  for event in events {
+    if not event.places().any(place => @gone.has(place)) { @carry_out(event) }
+  }
+
+  self
+}
+
+fn Event.places(self) -> List<Place> {
+  match self {
+    :units_leave(_, _, place, _)
+      | :packages_leave(_, _, place, _)
+      | :container_leaves(place, _) => [place]
+    :repacked(:open(_, _, place)) => [place]
+    :repacked(
+      :units(_, _, a, b) | :packages(_, _, a, b) | :everything(a, b) | :put(a, b) | :take_out(a, b)
+    ) => [a, b]
+  }
+}
+
+fn Model.carry_out(edit self, event: Event) {
+  match event {
+    :repacked(repacking) => @repack(repacking)
+    :units_leave(amount, batch, from, outlet) => @send(amount, :unit(batch), from, outlet)
+    :packages_leave(count, which, from, outlet) => if @package_at(from, which) is some(package) {
+      @send(count, package, from, outlet)
+    }
+    :container_leaves(place, outlet) => {
+      @lines.push(outlet.line(place.title))
+      for from in Place.all.filter(other => other == place or @around(other).has(place)) {
+        items = replace(edit @contents[Int(from)], [])
+        @hand_over(items, from, outlet)
+        _ = @gone.add(from)
+      }
+    }
+  }
+}
+
+fn Outlet.line(self, what: Str) -> Text {
+  if @written is some(agency) { "ship {what} to {agency}" } else { "discard {what}" }
+}
+
+fn Model.send(edit self, most: Int, item: Item, from: Place, outlet: Outlet) {
+  count = min(most, @copies(from, item))
+  if count == 0 { return }
+  @lines.push(outlet.line("{describe(count, item)} from {from.label}"))
+  items = dig_out(edit @contents[Int(from)], count, item)
+  @hand_over(items, from, outlet)
+}
+
+fn Model.hand_over(edit self, items: [Item], from: Place, outlet: Outlet) {
+  route = match outlet.printed {
+    some(agency) => "shipped from {from.title} to {agency}"
+    none => "discarded from {from.title}"
+  }
+
+  @trips.push(Trip { line: @lines.size, route, items, outlet })
 }
 
 // Returns a line that goes just beyond what can be done now, if there's one of this form.
@@ -185,6 +259,18 @@ pub fn Model.held(self, place: Place, batch: Batch) -> Int { @copies(place, :uni
 
 pub fn Model.total(self, batch: Batch) -> Int {
   @contents.sum(items => items.sum(item => item.copies_of(:unit(batch))))
+}
+
+pub fn Model.arrived(self, batch: Batch) -> Int {
+  @trips
+    .filter(trip => trip.route.starts_with("arrived"))
+    .sum(trip => units_in(trip.items).count(unit => unit == batch))
+}
+
+// Where each unit of a lot that has left went, in the order in which they left.
+pub fn Model.outlets_of(self, batch: Batch) -> List<Outlet> {
+  @trips.flat_map(trip => units_in(trip.items)
+    .filter_map(unit => if unit == batch { trip.outlet } else { none }))
 }
 
 // The lots in a container, in the order in which a search would come to them.

@@ -48,6 +48,20 @@ pub fn recall_sheet_for(model: Model, notices: [Notice]) -> List<Text> {
     }
   }
 
+  // The batches are listed by product and then code.
+  for batch in Batch.all {
+    similar = resembled(notices, batch).map(notice => notice.text())
+    for (agency, _) in agencies_with(model, batch) {
+      if not similar.is_empty() {
+        flagged.push("[ ] {batch.text} shipped to {agency} (like {similar.join(", ")})")
+      }
+    }
+
+    if is_recalled(notices, batch) and model.arrived(batch) > 0 and listed.add(batch) {
+      sheet.append(entry_for(model, batch))
+    }
+  }
+
   if not flagged.is_empty() {
     sheet.push("CHECK: these count as clean, but resemble recalled lots:")
   }
@@ -60,10 +74,18 @@ pub fn recall_sheet_for(model: Model, notices: [Notice]) -> List<Text> {
   sheet + absent.map(notice => notice.text())
 }
 
+// Each agency that got some of a lot, and how many units.
+fn agencies_with(model: Model, batch: Batch) -> List<(Text, Int)> {
+  got = model.outlets_of(batch).filter_map(outlet => outlet.printed)
+  Set.of(got.map(agency => "{agency}"))
+    .keys()
+    .map(agency => (agency, got.count(other => other == agency)))
+}
+
 fn entry_for(model: Model, batch: Batch) -> List<Text> {
-  var lines: List<Text> = [
-    "{batch.text}: set aside {model.total(batch).with_noun("unit", "units")}",
-  ]
+  here = model.total(batch)
+  var lines: List<Text> = ["{batch.text}: set aside {here.with_noun("unit", "units")}"]
+  if here == 0 { lines[0] = "{batch.text}: none left here" }
   for place in Place.all {
     held = model.held(place, batch)
     if held > 0 {
@@ -75,6 +97,19 @@ fn entry_for(model: Model, batch: Batch) -> List<Text> {
       packaging = if item is :unit(_) { "loose" } else { "in {describe(count, item)}" }
       if units > 0 { lines.push("{units.with_commas()} {packaging}") }
     }
+  }
+
+  for (agency, units) in agencies_with(model, batch) {
+    lines.push("[ ] call {agency}: {units.with_commas()} shipped")
+  }
+
+  outlets = model.outlets_of(batch)
+  discarded = outlets.count(outlet => outlet is :trash)
+  if not outlets.is_empty() {
+    lines.push(
+      "Arrived {model.arrived(batch).with_commas()} = {here.with_commas()} here"
+        + " + {(outlets.size - discarded).with_commas()} shipped + {discarded.with_commas()} discarded"
+    )
   }
 
   lines.push("Trail:")
