@@ -17,6 +17,10 @@ pub table Kind | plural: Str {
   tray         | "trays"
 }
 
+pub fn Kind.in_or_on(self) -> Str {
+  if self is :pallet { "on" } else { "in" }
+}
+
 // A single unit, or a sealed package that has no label of its own.
 pub type Goods = unit(Lot) | package(Kind, List<Stack>)
 pub data Stack { count: Count, goods: Goods }

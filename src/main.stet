@@ -2,11 +2,13 @@
 import cli
 import io
 import system
+import ./notation
 import ./order { Order }
 import ./pick_sheet
 import ./picking
 import ./recall_sheet
 import ./recalls { Recall, Recalls }
+import ./ship_file
 import ./stock_file
 import ./syntax { Mistake }
 import ./warehouse { Warehouse }
@@ -16,12 +18,16 @@ data Options {
   stock: Files,           // pallets and repacking, in the order that they happened
   recalls: Files,         // the recalled lots, which may be an empty file
   order: List<cli.File>,  // what to pick; without it, only the recall sheet is printed
-}
+  ship_to: Text?,         // print only a stock file, which records the order as shipped to AGENCY
+} where ship_to is none or not order.is_empty(), "--ship-to needs --order"
 
 type Files = List<cli.File> where it.size > 0
 
 Options is cli.Cli {
-  stock as "STOCK", recalls as "-r --recalls FILE", order as "-o --order FILE"
+  stock as "STOCK",
+  recalls as "-r --recalls FILE",
+  order as "-o --order FILE",
+  ship_to as "--ship-to AGENCY"
 }
 
 // Each case holds the message for the user.
@@ -119,7 +125,7 @@ fn read_order(files: [cli.File]) -> Order {
   wanted
 }
 
-fn run(options: Options) -> u8 {
+fn run(options: Options, agency: Text?) -> u8 {
   // The picks and both sheets go by the recalls that were read, from every file that was named.
   claim before read_recalls(files) { identical(files, options.recalls) }
   claim before picking.plan(_, _, against) {
@@ -136,22 +142,34 @@ fn run(options: Options) -> u8 {
 
   warehouse = read_warehouse(options.stock)
   recalled = read_recalls(options.recalls)
-  var sheets = "", is_short = false
+  var output = "", is_short = false
   if not options.order.is_empty() {
     wanted = read_order(options.order)
     picks = picking.plan(warehouse.stock, wanted, recalled)
     is_short = pick_sheet.is_short(wanted, picks)
-    sheets = pick_sheet.write(warehouse, wanted, recalled, picks) + "\n\n"
+    output = match agency {
+      some(name) => ship_file.write(warehouse, picks, name)
+      none => pick_sheet.write(warehouse, wanted, recalled, picks) + "\n\n"
+    }
   }
 
-  sheets.add(recall_sheet.write(warehouse, recalled))
-  io.with_stdout(add => add(sheets)) catch e { fail Failure.output_lost("{e}") }
+  if agency is none { output.add(recall_sheet.write(warehouse, recalled)) }
+  io.with_stdout(add => add(output)) catch e { fail Failure.output_lost("{e}") }
   if is_short { 4 } else { 0 }
 }
 
+fn Options.agency(self) -> Text? {
+  name = try @ship_to
+  notation.agency_named(system.raw_name_bytes(name)) else fail cli.invalid(
+    "picksheet",
+    "--ship-to needs a name that a stock file could hold in quotes",
+  )
+}
+
 fn main() -> u8 {
-  options = cli.read<Options>("picksheet") catch e { return cli.report(e) }
-  run(options) catch failure {
+  options = cli.read<Options>("picksheet", reject_repeats: true) catch e { return cli.report(e) }
+  agency = options.agency() catch e { return cli.report(e) }
+  run(options, agency) catch failure {
     match failure {
       :mistake(message) => {
         io.print_error(message)

@@ -59,6 +59,15 @@ pub fn read_product(edit reader: Reader) -> Text { read_name(edit reader, "a pro
 
 pub fn read_agency(edit reader: Reader) -> Text { read_name(edit reader, "an agency") }
 
+// Reads a name that's given by itself, as if it were in quotes. Returns none if no file could hold
+// it.
+pub fn agency_named(name: [u8]) -> Text? {
+  if name.has('"') { return none }
+  text = "\"{try name.utf8()}\""
+  var reader = Reader(text) catch _ { return none }
+  read_agency(edit reader) catch _ { return none }
+}
+
 fn read_name(edit reader: Reader, what: Str) -> Text {
   if reader.next.is_word("lot") or kind_named(reader.next) is not none {
     fail reader.expected(what)

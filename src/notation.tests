@@ -105,3 +105,20 @@ test "what's too large or too deep to count is refused" {
   expect refusal("1 case of ".repeat(1001) + "1 beans lot A")
     == "f:1:10011: this is nested more than 1000 deep"
 }
+
+test "an agency can be named by itself just if a file can name it, and reads back the same" (
+  name: Text,
+) {
+  if name.has('"') {
+    expect agency_named(name) is none
+    return
+  }
+
+  in_file = parsed("1 \"{name}\" lot A") catch _ {
+    expect agency_named(name) is none
+    return
+  }
+
+  agency = agency_named(name) else panic("a file holds this name")
+  expect parsed("1 {agency_text(agency)} lot A") == in_file
+}

@@ -281,7 +281,7 @@ pub fn Warehouse.departure_text(self, id: ContainerId) -> Text? {
 
 // Such as "in box M1" or "on pallet P2".
 pub fn Warehouse.in_or_on(self, id: ContainerId) -> Text {
-  "{if @containers[id].kind is :pallet { "on" } else { "in" }} {@name(id)}"
+  "{@containers[id].kind.in_or_on()} {@name(id)}"
 }
 
 // Such as "box M1, on pallet P2".

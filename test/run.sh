@@ -31,6 +31,10 @@ expect_text err 'recalls:1:1: expected'
 expect_exit 2 "$PROGRAM" missing --recalls recalls
 expect_text err 'no such file or folder'
 
+echo '1 beans' > order
+expect_exit 2 "$PROGRAM" stock --recalls recalls --order order --ship-to "$(printf 'Jos\351')"
+expect_text err '--ship-to needs a name'
+
 # Sheets that were cut off mustn't pass for whole ones.
 if [ -c /dev/full ]; then
   expect_exit 3 sh -c '"$PROGRAM" stock --recalls recalls > /dev/full'
