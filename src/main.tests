@@ -4,7 +4,7 @@ import server/scenarios { CommandResult, run_command, start_command, write_file 
 import ./model { Amount, Event, History, Model, Place, Repacking }
 import ./model_items { Batch }
 import ./model_recalls { Notice, is_recalled, recall_sheet_for, unpadded }
-import ./model_worker { follow_pick_sheet }
+import ./model_worker { follow_pick_sheet, ship_by_pick_sheet }
 
 const pallets = """
   pallet P1 \{
@@ -967,6 +967,36 @@ fn check_sheets(model: Model, notices: Notices, beans: Amount, corn: Amount) {
 
     expect unpadded(pick_sheet).last_items(3) == summary
     expect ran.exit_code == if picked.size < beans + corn { 4 } else { 0 }
+  })
+}
+
+test "what --ship-to prints is accepted next, and removes just what the model's worker pulls" (
+  history: History,
+  events: Events,
+  notices: Notices,
+  beans: Amount,
+  corn: Amount,
+) with scenarios {
+  before = Model(history).after(events)
+  with_files(() => {
+    write_file("stock", before.lines.join("\n"))
+    write_file("recalls", notices.map(notice => notice.line).join("\n"))
+    write_file("order", "{beans} beans\n{corn} corn")
+    sheets = run_command("stock -r recalls -o order")
+    after = ship_by_pick_sheet(before, sheets.stdout, :st_mary)
+    record = after.lines[before.lines.size..].join("\n") + "\n"
+    expect run_command("stock -r recalls -o order --ship-to 'St Mary'")
+      == CommandResult { exit_code: sheets.exit_code, stdout: record }
+
+    // With every lot recalled, the sheet lists each package that's left.
+    write_file("next", record)
+    write_file("recalls", "lot A\nbeans lot B")
+    var sheet = run_command("stock next -r recalls").stdout
+    for line in 1..=record.count("\n") {
+      sheet = sheet.replace(" next:{line} ", " stock:{before.lines.size + line} ")
+    }
+
+    expect unpadded(sheet) == recall_sheet_for(after, [:any_a, :beans_b])
   })
 }
 

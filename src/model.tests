@@ -1,6 +1,6 @@
 // A model of the warehouse that keeps every single unit and package apart, to check the printed
 // sheets against. It's written from the spec and NOTES.md, and shares no code with the program.
-import ./model_items { Batch, Item, describe, dig_out, sealed, units_in }
+import ./model_items { Batch, Item, describe, dig_out, lift_named, sealed, units_in }
 
 pub type Few = Int where 1 <= it <= 3
 pub type Amount = Int where 1 <= it <= 40
@@ -181,6 +181,27 @@ fn Model.send(edit self, most: Int, item: Item, from: Place, outlet: Outlet) {
   @lines.push(outlet.line("{describe(count, item)} from {from.label}"))
   items = dig_out(edit @contents[Int(from)], count, item)
   @hand_over(items, from, outlet)
+}
+
+// A step of a pick sheet only takes what's lying in the container, as do these two.
+pub fn Model.open_lying(edit self, count: Int, description: Str, place: Place) {
+  @lines.push("open {description} {place.holds_things} {place.label}")
+  for package in lift_named(edit @contents[Int(place)], count, description) {
+    @contents[Int(place)].append(package.contents())
+  }
+}
+
+pub fn Model.send_lying(edit self, count: Int, description: Str, from: Place, outlet: Outlet) {
+  @lines.push(
+    "ship {description} from {from.label} to {outlet.printed else panic("an agency gets it")}"
+  )
+  items = lift_named(edit @contents[Int(from)], count, description)
+  @hand_over(items, from, outlet)
+}
+
+pub fn Model.note_units_shipped(edit self) {
+  shipped = Batch.all.sum(batch => @outlets_of(batch).count(outlet => outlet is not :trash))
+  @lines.push("# Units shipped before this: {shipped}")
 }
 
 fn Model.hand_over(edit self, items: [Item], from: Place, outlet: Outlet) {

@@ -56,6 +56,12 @@ pub fn lift(edit items: List<Item>, wanted: Item) -> Item {
   items.remove(at)
 }
 
+pub fn lift_named(edit items: List<Item>, count: Int, description: Str) -> List<Item> {
+  sort = copy items.first_where(item => describe(count, item) == description)
+    else panic("a worker is sent for something that isn't lying there")
+  List.filled_by(count, _ => lift(edit items, sort))
+}
+
 // Takes some items out as a volunteer is assumed to: what's loose first, and then from the sort of
 // package that holds the fewest.
 pub fn dig_out(edit items: List<Item>, count: Int, wanted: Item) -> List<Item> {

@@ -1,7 +1,7 @@
 // A worker who carries out the pick sheet in the model's warehouse, a line at a time from the top,
 // and can only lay hands on what's lying in the container at that moment.
-import ./model { Model, Place }
-import ./model_items { Batch, Item, describe, lift, units_in }
+import ./model { Model, Outlet, Place }
+import ./model_items { Batch, Item, lift_named, units_in }
 import ./model_recalls { Notice, is_recalled, resembled }
 
 const mark = " (unless opened for the recall)"
@@ -22,8 +22,7 @@ pub fn follow_pick_sheet(
   for section in sections[1..sections.size - 1] {
     entries = section.split_text("\n  [ ] ").list()
     heading = entries[0].lines()
-    place = Place.all.first_where(each_one => heading[0] == "From {model.location(each_one)}")
-      else panic("a worker is sent to where no container stands")
+    place = place_in(model, heading[0])
     expect visited.add(place) and entries.size > 1
     expect heading[1..].map(line => "{line.trim()}") == cautions_at(model, notices, place)
 
@@ -38,6 +37,35 @@ pub fn follow_pick_sheet(
   }
 
   picked
+}
+
+// Returns the model as it is once the order has gone. Its new lines are the worker's record of
+// that.
+pub fn ship_by_pick_sheet(take model: Model, sheet: Str, outlet: Outlet) -> Model {
+  model.note_units_shipped()
+  for section in sheet.split_text("\n\n").filter(section => section.starts_with("From ")) {
+    place = place_in(model, section.lines()[0])
+    for entry in section.split_text("\n  [ ] ").list()[1..] {
+      batch = batch_in(entry.lines()[0])
+      for line in entry.lines() {
+        what = line.trim().trim_suffix(mark).cut(' ').1 else continue
+        match line.words().list() {
+          ["open", count, ..] => model.open_lying(number(count), what, place)
+          ["pull", count, "loose"] =>
+            model.send_lying(number(count), "{count} {batch.text}", place, outlet)
+          ["pull", count, ..] => model.send_lying(number(count), what, place, outlet)
+          else => {}
+        }
+      }
+    }
+  }
+
+  model
+}
+
+fn place_in(model: Model, heading: Str) -> Place {
+  Place.all.first_where(place => heading == "From {model.location(place)}")
+    else panic("a worker is sent to where no container stands")
 }
 
 fn has_any_recalled(items: [Item], notices: [Notice]) -> Bool {
@@ -96,12 +124,6 @@ fn carry_out(edit items: List<Item>, notices: [Notice], step: Str, batch: Batch)
       units_in(lift_named(edit items, number(count), step.trim_prefix("pull ")))
     else => panic("a worker can't follow this step")
   }
-}
-
-fn lift_named(edit items: List<Item>, count: Int, description: Str) -> List<Item> {
-  sort = copy items.first_where(item => describe(count, item) == description)
-    else panic("a worker is sent for something that isn't lying there")
-  List.filled_by(count, _ => lift(edit items, sort))
 }
 
 fn number(word: Str) -> Int {
