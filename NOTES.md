@@ -55,6 +55,8 @@ None.
   a product twice in an order.
 - One file that's named twice is told so, and isn't called a copy, since no comment would help.
   That goes for a blank one too. Files of recalls may be copies.
+- If what `--ship-to` prints would be refused as a copy, which takes an older file that was edited or
+  left out, it ends with the extra comment `# This is not a copy.`
 - A label is for one container, so a plural such as `pallets P1-P4` is refused.
 - A package with no label can't be empty, or hold a labeled container.
 - If the destination of `move all` is inside the source, it stays where it is, and so does any

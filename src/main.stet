@@ -60,8 +60,10 @@ fn shown(mistake: Mistake, file: cli.File, text: Str) -> Failure {
   :mistake(mistake.show(file.text(), text))
 }
 
-fn read_warehouse(files: [cli.File]) -> Warehouse {
-  var warehouse = Warehouse(), files_by_bytes = Map<List<u8>, List<cli.File>>()
+type FilesByBytes = Map<List<u8>, List<cli.File>>
+
+fn read_warehouse(files: [cli.File], edit files_by_bytes: FilesByBytes) -> Warehouse {
+  var warehouse = Warehouse()
   for file in files {
     bytes = read_bytes(file)
     text = decoded(file, bytes)
@@ -91,6 +93,14 @@ fn read_warehouse(files: [cli.File]) -> Warehouse {
   }
 
   warehouse
+}
+
+// The total in a new file's comment can come round again if an older shipment has been corrected,
+// and the file mustn't then be refused as a copy. One that has only that comment may be a copy.
+fn unlike(earlier: FilesByBytes, take file: Text) -> Text {
+  if file.count("\n") == 1 { return file }
+  while earlier.has(file.bytes) { file.add("# This is not a copy.\n") }
+  file
 }
 
 fn read_recalls(files: [cli.File]) -> Recalls {
@@ -140,7 +150,8 @@ fn run(options: Options, agency: Text?) -> u8 {
     last read_recalls returned read and identical(read, against)
   }
 
-  warehouse = read_warehouse(options.stock)
+  var stock_files = FilesByBytes()
+  warehouse = read_warehouse(options.stock, edit stock_files)
   recalled = read_recalls(options.recalls)
   var output = "", is_short = false
   if not options.order.is_empty() {
@@ -148,7 +159,7 @@ fn run(options: Options, agency: Text?) -> u8 {
     picks = picking.plan(warehouse.stock, wanted, recalled)
     is_short = pick_sheet.is_short(wanted, picks)
     output = match agency {
-      some(name) => ship_file.write(warehouse, picks, name)
+      some(name) => unlike(stock_files, ship_file.write(warehouse, picks, name))
       none => pick_sheet.write(warehouse, wanted, recalled, picks) + "\n\n"
     }
   }

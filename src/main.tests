@@ -860,6 +860,23 @@ test "the same order can be recorded week after week, until nothing is left" wit
   })
 }
 
+test "a repeated order isn't refused as a copy after an earlier shipment is struck out"
+    with scenarios {
+  with_files(() => {
+    write_file("s", "pallet P \{ 99 beans lot A }")
+    write_file("o", "5 beans")
+
+    // This was printed after 10 units had gone in another file, which turned out to be wrong.
+    record = "# Units shipped before this: 10\nship 5 beans lot A from P to hope\n"
+    write_file("week2", record)
+    write_file("week1", "ship 5 beans lot A from P to Zion")
+    ran = run_command("s week1 week2 -r empty -o o --ship-to Hope")
+    expect ran == CommandResult { stdout: "{record}# This is not a copy.\n" }
+    write_file("week3", ran.stdout)
+    expect run_command("s week1 week2 week3 -r empty").exit_code == 0
+  })
+}
+
 test "--ship-to needs an order, and can't be repeated" with scenarios {
   with_files(() => {
     (options, problem) = each(
