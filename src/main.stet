@@ -150,6 +150,11 @@ fn run(options: Options, agency: Text?) -> u8 {
     last read_recalls returned read and identical(read, against)
   }
 
+  // The order that's recorded is the one that was planned, so it has no recalled unit either.
+  claim before ship_file.write(_, recorded, _) {
+    last picking.plan returned planned and identical(planned, recorded)
+  }
+
   var stock_files = FilesByBytes()
   warehouse = read_warehouse(options.stock, edit stock_files)
   recalled = read_recalls(options.recalls)

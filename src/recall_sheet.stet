@@ -2,7 +2,7 @@
 import unicode
 import ./goods { Lot, Stack, tally }
 import ./notation { agency_text, lot_text, stack_text }
-import ./outflow { Outflow, outflows_in, shipments, units_shipped }
+import ./outflow { Outflow, outflows_in, shipments, units_discarded, units_shipped }
 import ./packing
 import ./recalls { Recall, Recalls, locate }
 import ./stock { Holding }
@@ -63,7 +63,7 @@ fn outflow_text(outflow: Outflow, here: Int) -> Text {
   }
 
   shipped = units_shipped(outflow)
-  discarded: Int = outflow.get(:discarded) else 0
+  discarded = units_discarded(outflow)
   text
     + "  Arrived {(here + shipped + discarded).with_commas()} = {here.with_commas()} here"
     + " + {shipped.with_commas()} shipped + {discarded.with_commas()} discarded\n"

@@ -42,6 +42,11 @@ pub type Warehouse {
     @stock.units_at(container, lot) == traced_to(@history, container, lot)
   }
 
+  // A container that has left holds nothing, so no sheet can send anyone to it.
+  claim every id, _ in @gone {
+    id < @containers.size and every lot: Lot { @stock.units_at(id, lot) == 0 }
+  }
+
   // Each container has its own contents, and its label leads to it and to no other.
   claim @stock.contents.size == @containers.size and @inner.size == @containers.size
   claim every id, container in @containers { @by_label.get(container.label) == id }
@@ -94,7 +99,16 @@ spec fn donated(history: [Transfer], lot: Lot) -> Int {
   })
 }
 
-spec fn departed(history: [Transfer], lot: Lot) -> Int {
+// The units that one agency got, or that were discarded.
+pub spec fn departed_as(history: [Transfer], lot: Lot, fate: Fate) -> Int {
+  history.sum(transfer => if transfer.route is :left(_, how) and how == fate {
+    units_among(transfer.stacks, lot)
+  } else {
+    0
+  })
+}
+
+pub spec fn departed(history: [Transfer], lot: Lot) -> Int {
   history.sum(transfer => if transfer.route is :left(_, _) {
     units_among(transfer.stacks, lot)
   } else {
@@ -122,6 +136,15 @@ spec fn traced_to(history: [Transfer], container: Int, lot: Lot) -> Int {
   })
 }
 
+// Says whether just the units that went from the stock were recorded as meeting this fate.
+spec fn is_all_put_down_to(fate: Fate, before: Warehouse, after: Warehouse) -> Bool {
+  every lot: Lot, other: Fate {
+    departed_as(after.history, lot, other)
+      == departed_as(before.history, lot, other)
+        + if other == fate { before.stock.units(lot) - after.stock.units(lot) } else { 0 }
+  }
+}
+
 pub fn Warehouse.new() -> Warehouse { Warehouse {} }
 
 pub fn Warehouse.find(self, label: Str) -> ContainerId? { try @by_label.get(label) }
@@ -143,23 +166,62 @@ pub fn Warehouse.add_container(edit self, take container: Container) -> Containe
 }
 
 pub fn Warehouse.receive(edit self, into: ContainerId, stack: Stack, source: Source) {
+  require not @gone.has(into)
+
   @stock.receive(into, stack)
   @history.push(Transfer { source, route: :arrived(into), stacks: [stack] })
 }
 
 pub fn Warehouse.move(edit self, from: ContainerId, to: ContainerId, stack: Stack, source: Source) {
+  require not @gone.has(to)
+
   @stock.move(from, to, stack)
   @history.push(Transfer { source, route: :moved(from, to), stacks: [stack] })
 }
 
 pub fn Warehouse.send(edit self, from: ContainerId, stack: Stack, fate: Fate, source: Source) {
+  claim if stack.goods is :unit(lot) { fails == ((old @stock).units_at(from, lot) < stack.count) }
+  claim if succeeds {
+    every container: Int, lot: Lot {
+      @stock.units_at(container, lot)
+        == (old @stock).units_at(container, lot)
+          - if container == from { units_among([stack], lot) } else { 0 }
+    }
+  }
+
+  claim if succeeds { is_all_put_down_to(fate, old self, self) }
+
   @stock.remove(from, stack)
   @history.push(Transfer { source, route: :left(from, fate), stacks: [stack] })
 }
 
 // A labeled container leaves with all that's inside it.
 pub fn Warehouse.send_container(edit self, id: ContainerId, fate: Fate, source: Source) {
-  for from in @enclosed_by(id) {
+  require id < @containers.size
+  claim every other: ContainerId {
+    @gone.has(other) == ((old @gone).has(other) or (old self).encloses(id, other))
+  }
+
+  claim every other: ContainerId, lot: Lot {
+    @stock.units_at(other, lot)
+      == if (old self).encloses(id, other) { 0 } else { (old @stock).units_at(other, lot) }
+  }
+
+  claim is_all_put_down_to(fate, old self, self)
+
+  leaving = @enclosed_by(id)
+  for at, from in leaving {
+    invariant every other: ContainerId {
+      @gone.has(other) == ((old @gone).has(other) or leaving[..at].has(other))
+    }
+
+    invariant every other: ContainerId, lot: Lot {
+      @stock.units_at(other, lot)
+        == if leaving[..at].has(other) { 0 } else { (old @stock).units_at(other, lot) }
+    }
+
+    invariant is_all_put_down_to(fate, old self, self)
+
     stacks = @stock.remove_all(from)
     @history.push(Transfer { source, route: :left(from, fate), stacks })
     @gone[from] = Departure { fate, source }
@@ -170,6 +232,7 @@ pub fn Warehouse.send_container(edit self, id: ContainerId, fate: Fate, source: 
 
 // Labeled containers go along with the goods, except for one that `to` is, or is inside.
 pub fn Warehouse.move_all(edit self, from: ContainerId, to: ContainerId, source: Source) {
+  require not @gone.has(to)
   claim every lot: Lot { @stock.units(lot) == (old @stock).units(lot) }
 
   stacks = @stock.move_all(from, to)
@@ -250,13 +313,57 @@ pub fn Warehouse.around(self, id: ContainerId) -> List<ContainerId> {
 
 // `id` and the containers inside it at any depth, in the order in which they were described.
 fn Warehouse.enclosed_by(self, id: ContainerId) -> List<ContainerId> {
+  require id < @containers.size
+  claim every other: ContainerId { result.has(other) == @encloses(id, other) }
+
   var found = List<ContainerId>(), waiting: List<ContainerId> = [id]
   while waiting.pop() is some(next) {
+    invariant every other: ContainerId {
+      if found.has(other) or waiting.has(other) { @encloses(id, other) }
+    }
+
+    invariant found.has(id) or waiting.has(id)
+    invariant every other, container in @containers {
+      if container.outer is some(outer) and found.has(outer) {
+        found.has(other) or waiting.has(other)
+      }
+    }
+
     found.push(next)
     waiting.extend(@inner[next].keys())
   }
 
+  prove every other: ContainerId {
+    if @encloses(id, other) { found.has(other) }
+  } by {
+    has_all_inside(@levels, @containers, found, id, other)
+  }
+
   found.sorted()
+}
+
+// A list that has a container, and whatever is directly in each of its members, has all that's
+// inside that container.
+proof fn has_all_inside(
+  levels: [Level],
+  containers: [Container],
+  ids: [ContainerId],
+  top: ContainerId,
+  id: ContainerId,
+) {
+  require ids.has(top)
+  require every other, container in containers {
+    if container.outer is some(outer) and ids.has(outer) { ids.has(other) }
+  }
+
+  claim if is_inside(levels, containers, id, top) { ids.has(id) }
+  decreases max(levels.get(id)?.depth else 0, 0)
+
+  if id != top
+      and is_inside(levels, containers, id, top)
+      and containers.get(id)?.outer is some(outer) {
+    has_all_inside(levels, containers, ids, top, outer)
+  }
 }
 
 pub fn Warehouse.open(edit self, place: ContainerId, packages: Stack) {
