@@ -18,6 +18,15 @@ grep -qx 'beans  *19,200,000  19,200,000' out
 grep -qx 'beans lot BAD: set aside 200,000 units' out
 test "$(grep -c '\[ \] 7 from box M' out)" = 20000
 
+# That order is recorded, and then each box goes to an agency of its own.
+"$PROGRAM" many --recalls recalls --order order --ship-to Hope > monday
+awk 'BEGIN { for (i = 0; i < 20000; i++) print "ship box M" i " to Agency" i }' > tuesday
+printf 'beans lot BAD\nbeans lot L19999\n' > more_recalls
+"$PROGRAM" many monday tuesday --recalls more_recalls > out
+test "$(grep -c 'call agency[0-9]*: 7 shipped' out)" = 20000
+grep -qx '  Arrived 200,000 = 60,000 here + 140,000 shipped + 0 discarded' out
+grep -qx '  Arrived 960 = 0 here + 960 shipped + 0 discarded' out
+
 # One lot that's reboxed 100,000 times.
 awk 'BEGIN {
   print "box B0 { 5 cases of 6 beans lot BAD }"
@@ -37,6 +46,10 @@ echo '5 beans' > order
 "$PROGRAM" nested --recalls recalls --order order > out
 test "$(grep CAUTION out)" = "  CAUTION: don't pick beans lot BAD, which is recalled (in box B0)"
 
+echo 'ship pallet P to Hope' > gone
+"$PROGRAM" nested gone --recalls recalls > out
+test "$(grep -F '[ ]' out)" = '  [ ] call hope: 1 shipped'
+
 # The deepest packing and the largest count that are allowed.
 awk 'BEGIN {
   printf "box B { 7 cases of "
@@ -47,3 +60,8 @@ echo '9223372036854775806 beans' > order
 "$PROGRAM" deep --recalls recalls --order order > out
 grep -qF '[ ] 9,223,372,036,854,775,806 beans lot A' out
 grep -qF 'pull 1317624576693539400 loose' out
+
+"$PROGRAM" deep --recalls recalls --order order --ship-to Hope > shipped
+echo 'beans lot A' > recalls
+"$PROGRAM" deep shipped --recalls recalls > out
+grep -qF '= 1 here + 9,223,372,036,854,775,806 shipped + 0 discarded' out
