@@ -1,7 +1,8 @@
 # picksheet
 
-Reads descriptions of donated pallets and of how they were repacked. Given an order and the recalled
-lots, it prints a pick sheet, and a recall sheet that says where every recalled unit is now.
+Reads descriptions of donated pallets, of how they were repacked and of what has left. Given an order
+and the recalled lots, it prints a pick sheet, and a recall sheet that says where every recalled unit
+is now and which agencies to call.
 
 Build it with `stet build`, which writes tmp/main. Then:
 
@@ -34,7 +35,7 @@ unit. Pickers then follow a container's steps from the top. They skip any `open`
 
 | Exit code | Meaning |
 |-|-|
-| 0 | The sheets were printed. |
+| 0 | The sheets were printed, or with `--ship-to` the stock file. |
 | 1 | A file is malformed or contradicts itself. No sheet is printed. |
 | 2 | The command line is wrong, a file can't be read, or a stock file is a copy. No sheet is printed. |
 | 3 | The sheets couldn't be written in full. |
@@ -45,6 +46,38 @@ The first mistake is shown with its file, line and column:
     moves.txt:2:6: this needs 61 corn lot C-7, but by now pallet P1 has 60 (it holds 10 cases of { 6 beans lot B-102, 6 corn lot C-7 })
       move 61 corn lot C-7 from P1 to M1
            ^
+
+## Recording an order
+1. Print the sheets as above, and have the order picked.
+2. Once it has gone, run the same command with `--ship-to`, and save what it prints in a new file:
+
+       ../tmp/main pallets.txt repacking.txt --order order.txt --recalls recalls.txt \
+         --ship-to "Hope Pantry" > monday.txt
+
+3. From then on, name that file after the others:
+
+       ../tmp/main pallets.txt repacking.txt monday.txt --recalls recalls.txt
+
+[The file](examples/monday.txt) has a line for each `open` and `pull` step of the pick sheet:
+
+    # Units shipped before this: 0
+    open 9 cases of { 6 beans lot B-102, 6 corn lot C-7 } on P1
+    ship 54 beans lot B-102 from P1 to "hope pantry"
+
+The comment keeps a repeated order from being refused as a copy. A short order records what was
+picked, and exits with 4. `--ship-to` needs `--order`, can be given only once, and takes any name
+that a stock file could hold in quotes.
+
+**Step 2 plans the order again, so give it just the files that step 1 had.** With a new recall or
+another stock file, it could record other goods than those that went. So put the `discard` lines for
+a recall after the order's file. If the pickers did something else, edit the file to say so.
+
+If corn lot C-7 is recalled later, its entry on the recall sheet has these lines:
+
+      [ ] call "hope pantry": 8 shipped
+      Arrived 60 = 52 here + 8 shipped + 0 discarded
+
+A lot that has wholly left is headed `none left here`.
 
 ## The files
 Files are UTF-8 text, and upper and lower case are the same. Put a name in quotes if it has a space
@@ -83,6 +116,19 @@ They also say what volunteers did:
 
 To move goods from a crate that's on a pallet, name the crate.
 
+And they say what left, even if it was recalled:
+
+| Line | Meaning |
+|-|-|
+| `ship 30 beans lot A from P1 to "Hope Pantry"` | Takes units or sealed packages as `move` does, for an agency. |
+| `discard 2 packs of 6 beans lot A from P1` | The same, for goods that were thrown away. |
+| `ship box M1 to Hope` | Removes a labeled container, with all that's inside it at any depth. |
+| `discard box M2` | The same, for one that was thrown away. |
+
+An agency's name is written and matched as a product's is. A container has to be called by its right
+kind. Once it has left, no line can name it or any that was inside it, and their labels can't be used
+again. Picks, cautions and shortages count only what's still here.
+
 A stock file with exactly the same bytes as an earlier one is refused as a stray copy, unless it has
 only comments and blank lines. If two days' moves really were the same, add a comment to one file.
 
@@ -93,11 +139,18 @@ only comments and blank lines. If two days' moves really were the same, add a co
 ## What's proved
 These hold for any stock, order and recalls, once they've been read:
 - A container's count of each lot is its packing multiplied out, at every depth.
-- No repacking line changes the total of any lot, so the stock is always just what was donated. A
-  move takes from one container just what it adds to the other, and a move of single units is
+- Of each lot, what's here and what has left always add up to what was donated.
+- No repacking line changes the total of any lot. A move takes from one container just what it adds
+  to the other, and a move of single units is refused for lack of stock only if there are too few.
+- Shipping or discarding goods takes just their units from their container, and for single units is
   refused for lack of stock only if there are too few.
-- The recorded arrivals and moves, from which trails are printed, add up to what each container has
-  of each lot.
+- When a labeled container leaves, it and all those inside it are emptied, and no others. A container
+  that has left holds nothing from then on.
+- Either way, just the units that went are recorded, for that agency or as discarded. The totals
+  that `call` lines are printed from have every agency that got a lot, with its exact count, and no
+  other.
+- The recorded arrivals, moves and departures, from which trails are printed, add up to what each
+  container has of each lot.
 - No two containers have the same label, and none is ever inside itself.
 - The search for recalled goods finds every unit of a recalled lot, in the container that has it,
   and no clean unit.
@@ -115,6 +168,7 @@ These hold for any stock, order and recalls, once they've been read:
 And of the command as a whole:
 - No sheet is printed after a file couldn't be read, or a mistake was found in one.
 - Every file of recalls that's named is read, and the picks and both sheets are given all of them.
+- The file for `--ship-to` is written from the picks that were planned.
 
 The proofs begin after the text is parsed, and end before the sheets are written as text. They're
 about runs that finish, and don't rule out a crash. They take the packaging as recorded, which is a
@@ -123,15 +177,20 @@ differently from its recall counts as clean, and can be picked.
 
 ## What's only tested
 - Reading the files, finding their mistakes and stray copies, and the messages and exit codes.
-- Which container stands in which, and when a move or an `open` of sealed packages is refused.
+- Which container stands in which, and when a line that takes or opens sealed packages is refused.
+- That a line that names a container that has left is refused.
+- That what `--ship-to` prints is accepted next, and removes just the packages that are pulled.
 - Which containers are picked from first, and which packages get opened or pulled whole.
 - That a picker who comes after the recall, and skips the marked steps, still finds everything.
 - The text of both sheets, including the order of the printed steps, their marks, the locations, the
-  trails, and the printing of the warnings about recalled and similar lots.
+  trails, which lots get an entry, the `call` and `Arrived` lines, and the printing of the warnings
+  about recalled and similar lots.
 
 For generated histories of four containers, the sheets are checked against a model that tracks every
 unit and package (src/model*.tests). A worker in that model carries out the pick sheet line by line,
 both before the recall and after it, and the recall sheet has to match the model's but for spacing.
+The worker also writes down each step, which has to match what `--ship-to` prints, and leaves the
+same packages as that file does.
 
 ## What's checked as it runs
 Counts that don't fit in 64 bits, and nesting more than 1,000 deep, are refused as they're read. Any

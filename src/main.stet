@@ -15,7 +15,7 @@ import ./warehouse { Warehouse }
 
 // Turns descriptions of donated pallets into a pick sheet, and a sheet that locates recalled goods.
 data Options {
-  stock: Files,           // pallets and repacking, in the order that they happened
+  stock: Files,           // pallets, repacking and what left, in the order that they happened
   recalls: Files,         // the recalled lots, which may be an empty file
   order: List<cli.File>,  // what to pick; without it, only the recall sheet is printed
   ship_to: Text?,         // print only a stock file, which records the order as shipped to AGENCY

@@ -48,3 +48,11 @@ expect_text out usage
 cp "$examples"/*.txt .
 expect_exit 0 "$PROGRAM" pallets.txt repacking.txt --order order.txt --recalls recalls.txt
 diff sheets.txt out
+
+expect_exit 0 "$PROGRAM" pallets.txt repacking.txt --order order.txt --recalls recalls.txt \
+  --ship-to "Hope Pantry"
+diff monday.txt out
+echo 'corn lot C-7' >> recalls.txt
+expect_exit 0 "$PROGRAM" pallets.txt repacking.txt monday.txt --recalls recalls.txt
+expect_text out '[ ] call "hope pantry": 8 shipped'
+expect_text out 'Arrived 60 = 52 here + 8 shipped + 0 discarded'
