@@ -1,7 +1,10 @@
 # Notes
 
 ## Open questions
-None.
+- **What if a recall arrives after an order is picked, but before it's recorded?** `--ship-to` plans
+  the order again, so with the new recall it would record clean goods and not those that went. The
+  command keeps nothing between runs, so README.md says to give it the files that the pick sheet
+  had.
 
 ## Rules that must always hold
 1. Counts multiply out exactly, however deep the packing goes.
@@ -28,13 +31,13 @@ None.
   sort that has lain there longest. An `open` line says otherwise. A wrong guess can misdescribe the
   packaging, and so refuse a later move of a sealed package, but can't change how many units of a
   lot are in a labeled container.
-- A clean lot is flagged if its code matches a recalled code, of any product, apart from punctuation,
-  spaces, zeros that begin a number (B-007 for B-7), O for 0, and I or L for 1. The flag names every
-  recall that it resembles.
+- A clean lot is flagged if its code matches a recalled code, of any product, apart from
+  punctuation, spaces, zeros that begin a number (B-007 for B-7), O for 0, and I or L for 1. The
+  flag names every recall that it resembles.
 - A flagged lot isn't recalled. Both sheets flag it for a person to check, but it's picked like any
   other, with the usual exit code.
-- The CHECK list ends with a line for each flagged lot and each agency that got it. They're sorted by
-  product and code, and then as `call` lines are. What was discarded isn't listed.
+- The CHECK list ends with a line for each flagged lot and each agency that got it. They're sorted
+  by product and code, and then as `call` lines are. What was discarded isn't listed.
 - A recall that matches no lot that ever arrived isn't an error. The recall sheet lists it.
 - Agencies are called in the order in which they first got the lot. Lots that have wholly left come
   after those still here, sorted by product and then code, in byte order.
@@ -55,8 +58,8 @@ None.
   a product twice in an order.
 - One file that's named twice is told so, and isn't called a copy, since no comment would help.
   That goes for a blank one too. Files of recalls may be copies.
-- If what `--ship-to` prints would be refused as a copy, which takes an older file that was edited or
-  left out, it ends with the extra comment `# This is not a copy.`
+- If what `--ship-to` prints would be refused as a copy, which takes an older file that was edited
+  or left out, it ends with the extra comment `# This is not a copy.`
 - A label is for one container, so a plural such as `pallets P1-P4` is refused.
 - A package with no label can't be empty, or hold a labeled container.
 - If the destination of `move all` is inside the source, it stays where it is, and so does any
@@ -64,8 +67,9 @@ None.
 - A count or total that runs straight into a comma and a digit is read as one number, and refused
   unless it's grouped in threes. So in a list, `= 6,5 corn lot A` needs a space after its comma.
   A lot code or a label ends at a comma, so `lot 7,200 rice lot R` is lot 7 and then 200 rice.
-- A product or an agency that's called `lot`, or by a kind of container such as `bags`, needs quotes.
+- A product or an agency that's called `lot`, or by a kind of container such as `bags`, needs
+  quotes.
 - `lot B# 1` is refused, though a space follows the `#`.
 - Invisible characters in a name are refused. Spaces in a quoted name count as one.
-- At most 2^63 - 1 units can arrive in all, counting those that have left, and a description can nest
-  1,000 deep. Both are the machine's limits, and more is refused with a located error.
+- At most 2^63 - 1 units can arrive in all, counting those that have left, and a description can
+  nest 1,000 deep. Both are the machine's limits, and more is refused with a located error.
