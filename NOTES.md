@@ -1,10 +1,12 @@
 # Notes
 
 ## Open questions
-- **What if a recall arrives after an order is picked, but before it's recorded?** `--ship-to` plans
-  the order again, so with the new recall it would record clean goods and not those that went. The
-  command keeps nothing between runs, so README.md says to give it the files that the pick sheet
-  had.
+- **Should a recall reach into a reserved container?** The ticket says to treat one as gone, so that
+  the sheets send nobody to it. But rules 3, 8 and 10 would break, and recalled food would go out in
+  the promised box. So a reservation only holds back picks. The recall sheet, its CHECK list and the
+  pickers' cautions cover reserved goods like any others that are here.
+- **How does a shortage count a unit that's both recalled and reserved?** Once, as recalled. So the
+  reserved units are just those that a `release` would make available.
 
 ## Rules that must always hold
 1. Counts multiply out exactly, however deep the packing goes.
@@ -12,8 +14,8 @@
 3. A recall finds every unit of its lot, however often it was reboxed.
 4. No recalled unit is ever picked, not even inside a case that's pulled whole.
 5. Two lots are never merged into one line, and a recall of one doesn't hold back another.
-6. I get what I ordered, or all the clean stock there is, and nobody is sent for goods that aren't
-   there.
+6. I get what I ordered, or all the clean stock that isn't reserved, and nobody is sent for goods
+   that aren't there.
 7. A file that's malformed or contradicts itself gives me no sheet, and I'm told where it's wrong.
 8. Whoever picks from a container is warned of every recalled lot anywhere inside it.
 9. Once the recall sheet is carried out, a worker can follow the pick sheet from the top, skipping
@@ -23,6 +25,8 @@
     packed.
 12. What `--ship-to` prints is accepted as the next stock file, and removes just what the pick sheet
     pulls, package for package.
+13. No order takes a unit from a reserved container, however deep it lies.
+14. Once everything is released, I get the same picks as if nothing had been reserved.
 
 ## Other rules
 - A lot is a product and a code. The same code on another product is another lot.
@@ -48,6 +52,8 @@
 - When a container leaves, the trail has a row for each labeled container that directly had the lot,
   in the order described.
 - Clean stock is picked from the containers in the order in which they were described.
+- A reservation stays with its label. After `move all` from a reserved box, the goods are free and
+  the empty box is still reserved. `reserve` and `release` don't show in a trail.
 - A pick uses the largest whole packages that fit, and opens the smallest for the rest. A package
   with more than one lot is never pulled whole.
 - Both sheets give a container's place along with every container that it's inside.
