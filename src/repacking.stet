@@ -27,7 +27,8 @@ pub fn apply_line(edit warehouse: Warehouse, edit reader: Reader, source: Source
     apply_take(edit warehouse, edit reader)
   } else {
     fail reader.expected(
-      "`move`, `open`, `put`, `take`, `ship`, `discard` or a container such as `pallet P1`"
+      "`move`, `open`, `put`, `take`, `ship`, `discard`, `reserve`, `release`"
+        + " or a container such as `pallet P1`"
     )
   }
 }

@@ -5,6 +5,7 @@ import ./goods { Kind }
 import ./leaving
 import ./notation { kind_named, read_code, read_list, read_stack }
 import ./repacking
+import ./reserving
 import ./stock { ContainerId }
 import ./syntax { Reader, mistake }
 import ./warehouse { Container, Source, Warehouse }
@@ -21,6 +22,8 @@ pub fn apply(edit warehouse: Warehouse, file_name: Str, text: Str) {
       read_container(edit warehouse, edit reader, file, kind, none, 0)
     } else if leaving.starts_line(reader) {
       leaving.apply_line(edit warehouse, edit reader, file.source(reader.next.at))
+    } else if reserving.starts_line(reader) {
+      reserving.apply_line(edit warehouse, edit reader, file.source(reader.next.at))
     } else {
       source = file.source(reader.next.at)
       repacking.apply_line(edit warehouse, edit reader, source)

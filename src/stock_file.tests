@@ -321,6 +321,8 @@ test "no line can name a container that has left, or one that was inside it" {
     ("discard 1 corn lot A from ", ""),
     ("ship {kind} ", " to Zion"),
     ("discard tray ", ""),
+    ("reserve ", ""),
+    ("release ", ""),
   )
 
   departure = "{kind} {label} was {how} at f2:1"
@@ -343,4 +345,50 @@ test "a crate on a pallet that was shipped can't be filled" {
     """
 
   expect outcome([text]) == "f1:4:11: crate C1 was shipped to hope at f1:3"
+}
+
+const promised = "pallet P1 \{ 5 beans lot A, box M1 \{ 3 beans lot A } }"
+
+test "a label is reserved and released in turn, whatever it's inside" {
+  lines = "reserve P1\nRESERVE m1\nrelease M1\nreserve \"M1\"\nRelease P1\nrelease M1"
+  expect outcome([promised, lines]) == outcome([promised])
+}
+
+test "a label can't be reserved while its own `reserve` stands" {
+  expect outcome(["{promised}\nreserve M1\nreserve M1"])
+    == "f1:3:9: box M1 is already reserved, at f1:2"
+  expect outcome([promised, "reserve M1\nreserve P1\nrelease P1", "reserve M1"])
+    == "f3:1:9: box M1 is already reserved, at f2:1"
+}
+
+test "a label can't be released unless its own `reserve` stands" {
+  before = each("", "reserve P1", "reserve M1\nrelease M1")
+  expect outcome([promised, before, "release M1"])
+    == "f3:1:9: box M1 has no `reserve` of its own to release"
+}
+
+test "`reserve` and `release` name one container, which has to be here" {
+  word = each("reserve", "release")
+  expect outcome([promised, "{word} M2\nbox M2"])
+    == "f2:1:9: no container is labeled M2 before this line"
+  expect outcome([promised, word]) == "f2:1:8: expected a label, but found the end of the file"
+  expect outcome(["{promised}\nreserve M1\nship box M1 to Hope\n{word} M1"])
+    == "f1:4:9: box M1 was shipped to hope at f1:3"
+}
+
+test "every other line still works on a reserved container" {
+  lines = """
+    move 1 pack of 6 beans lot A from P1 to M1
+    open 1 pack of 6 beans lot A in M1
+    move 1 beans lot A from M1 to M2
+    ship 1 beans lot A from M1 to Hope
+    discard 1 beans lot A from M1
+    put M1 on P1
+    take M1 from P1
+    move all from M2 to M1
+    discard box M2
+    ship pallet P1 to Hope
+    """
+
+  expect outcome([delivery, "reserve P1\nreserve M1\nreserve M2", lines]) == "box M1: 4 beans lot A"
 }

@@ -28,6 +28,7 @@ pub type Warehouse {
   pub readonly stock: Stock = Stock(),
   pub readonly history: List<Transfer> = [],
   pub readonly gone: Map<ContainerId, Departure> = Map(),
+  pub readonly reservations: Map<ContainerId, Source> = Map(),  // Each `reserve` that stands.
   by_label: Map<Text, ContainerId> = Map(),
   inner: List<Set<ContainerId>> = [],  // For each container, those whose `outer` it is.
   levels: ProofOnly<List<Level>> = proof_only([]),  // For each container, at least its depth.
@@ -46,6 +47,8 @@ pub type Warehouse {
   claim every id, _ in @gone {
     id < @containers.size and every lot: Lot { @stock.units_at(id, lot) == 0 }
   }
+
+  claim every id, _ in @reservations { id < @containers.size }
 
   // Each container has its own contents, and its label leads to it and to no other.
   claim @stock.contents.size == @containers.size and @inner.size == @containers.size
@@ -368,6 +371,25 @@ proof fn has_all_inside(
 
 pub fn Warehouse.open(edit self, place: ContainerId, packages: Stack) {
   @stock.open(place, packages)
+}
+
+pub fn Warehouse.reserve(edit self, id: ContainerId, source: Source) {
+  require id < @containers.size
+  claim identical(self, Warehouse { ..old self, reservations: @reservations })
+  claim every other: ContainerId {
+    @reservations.has(other) == ((old @reservations).has(other) or other == id)
+  }
+
+  @reservations[id] = source
+}
+
+pub fn Warehouse.release(edit self, id: ContainerId) {
+  claim identical(self, Warehouse { ..old self, reservations: @reservations })
+  claim every other: ContainerId {
+    @reservations.has(other) == ((old @reservations).has(other) and other != id)
+  }
+
+  _ = @reservations.swap_remove(id)
 }
 
 // Such as "box M1".
