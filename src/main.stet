@@ -161,7 +161,7 @@ fn run(options: Options, agency: Text?) -> u8 {
   var output = "", is_short = false
   if not options.order.is_empty() {
     wanted = read_order(options.order)
-    picks = picking.plan(warehouse.stock, wanted, recalled)
+    picks = picking.plan(warehouse, wanted, recalled)
     is_short = pick_sheet.is_short(wanted, picks)
     output = match agency {
       some(name) => unlike(stock_files, ship_file.write(warehouse, picks, name))

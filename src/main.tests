@@ -919,6 +919,95 @@ test "an agency that no stock file could name is refused" with scenarios {
   })
 }
 
+const promised_pallet = """
+  pallet P1 \{ 2 cases of 24 beans lot A, crate C1 \{ bag G1 \{ 5 beans lot A, 5 corn lot C } } }
+  pallet P2 \{ 2 cases of 24 beans lot B, 3 corn lot C }
+  reserve P1
+  """
+
+const no_recalls = "\n\nRECALL SHEET\n\nNo lots are recalled.\n"
+
+test "an order is filled from the stock that isn't reserved" with scenarios {
+  sheet = """
+    PICK SHEET
+
+    From pallet P2
+      [ ] 30 beans lot B
+            open 1 case of 24 beans lot B
+            pull 1 case of 24 beans lot B
+            pull 6 loose
+      [ ] 3 corn lot C
+            pull 3 loose
+
+    Product  Ordered  Picked
+    beans         30      30
+    corn           3       3
+
+    """
+
+  with_files(() => {
+    write_file("s", promised_pallet)
+    write_file("o", "30 beans\n3 corn\n")
+    expect run_command("s -r empty -o o") == CommandResult { stdout: sheet + no_recalls }
+  })
+}
+
+test "--ship-to leaves reserved stock alone, even if the order is short" with scenarios {
+  record = """
+    # Units shipped before this: 0
+    open 1 case of 24 beans lot B on P2
+    ship 1 case of 24 beans lot B from P2 to hope
+    ship 6 beans lot B from P2 to hope
+    ship 3 corn lot C from P2 to hope
+
+    """
+
+  with_files(() => {
+    write_file("s", promised_pallet)
+    write_file("o", "30 beans\n4 corn\n")
+    expect run_command("s -r empty -o o --ship-to Hope")
+      == CommandResult { exit_code: 4, stdout: record }
+  })
+}
+
+test "a reserved box doesn't hide recalled goods or their lookalikes" with scenarios {
+  sheets = """
+    PICK SHEET
+    Carry out the recall sheet first.
+
+    From pallet P1
+      CAUTION: don't pick beans lot B, which is recalled (in box M1)
+      [ ] 5 beans lot A
+            pull 5 loose
+
+    Product  Ordered  Picked
+    beans          5       5
+
+
+    RECALL SHEET
+
+    beans lot B: set aside 3 units
+      [ ] 3 from box M1, on pallet P1
+            3 loose
+      Trail:
+        s:1  3  arrived with box M1
+
+    CHECK: these count as clean, but resemble recalled lots:
+      [ ] corn lot B at box M1, on pallet P1 (like beans lot B)
+
+    """
+
+  with_files(() => {
+    write_file(
+      "s",
+      "pallet P1 \{ 5 beans lot A, box M1 \{ 3 beans lot B, 2 corn lot B } }\nreserve M1",
+    )
+    write_file("r", "beans lot B")
+    write_file("o", "5 beans")
+    expect run_command("s -r r -o o") == CommandResult { stdout: sheets }
+  })
+}
+
 type Notices = List<Notice> where it.size <= 3
 
 fn summary_row(product: Str, ordered: Int, missing: Int, held_back: Int) -> Text {

@@ -6,7 +6,7 @@ fn picks_for(order: Str, recalled: Str) -> List<Text> {
     pallet P2 \{ 10 beans lot B }
     """)
 
-  allocate(warehouse.stock, order_of(order), recalls.parse(recalled))
+  allocate(warehouse, order_of(order), recalls.parse(recalled))
     .map(pick => "{warehouse.name(pick.container)}: {pick.units} {notation.lot_text(pick.lot)}")
 }
 
@@ -29,4 +29,35 @@ test "an order that could be misread is refused" {
     at: 10,
     message: "an earlier line already orders 2 beans",
   }
+}
+
+// Each container has its own power of two, so the total says which were picked from.
+fn units_free_after(lines: Str) -> Int {
+  warehouse = warehouse_of("""
+    pallet P1 \{ 1 corn lot A, crate C1 \{ 2 corn lot A, bag G1 \{ 4 corn lot A } } }
+    box M1 \{ 8 corn lot A }
+    {lines}
+    """)
+
+  allocate(warehouse, order_of("99 corn"), recalls.parse("")).sum(pick => Int(pick.units))
+}
+
+test "a reservation covers all that's inside the container, and nothing around it" {
+  expect units_free_after("reserve P1") == 8
+  expect units_free_after("reserve C1") == 1 + 8
+  expect units_free_after("reserve G1") == 1 + 2 + 8
+}
+
+test "what counts is where things stand after the last line" {
+  expect units_free_after("reserve P1\ntake C1 from P1") == 2 + 4 + 8
+  expect units_free_after("reserve P1\nreserve G1\ntake C1 from P1") == 2 + 8
+  expect units_free_after("reserve G1\nput M1 in G1") == 1 + 2
+  expect units_free_after("reserve C1\nmove all from C1 to M1") == 15
+  expect units_free_after("reserve C1\nmove all from C1 to M1\nmove all from M1 to C1") == 1
+}
+
+test "`release` undoes only that label's own `reserve`" {
+  expect units_free_after("reserve P1\nreserve C1\nrelease P1") == 1 + 8
+  expect units_free_after("reserve P1\nreserve C1\nrelease C1") == 8
+  expect units_free_after("reserve P1\nreserve C1\nrelease C1\nrelease P1") == 15
 }

@@ -4,13 +4,14 @@ import ./order { Order, allocate }
 import ./packing { gain_by_opening, lying }
 import ./recalls { Recalls, is_recalled }
 import ./stock { Holding, Stock }
+import ./warehouse { Warehouse }
 
 // A worker opens the packages in this order, and then pulls the stacks.
 pub data Pick { share: Holding, opened: List<Stack>, pulled: List<Stack> }
 
 // A pick counts on the earlier ones in its container, which may have opened a mixed package.
-pub fn plan(stock: Stock, order: Order, recalls: Recalls) -> List<Pick> {
-  claim result.map(pick => pick.share) == allocate(stock, order, recalls)
+pub fn plan(warehouse: Warehouse, order: Order, recalls: Recalls) -> List<Pick> {
+  claim result.map(pick => pick.share) == allocate(warehouse, order, recalls)
   claim every pick in result { is_exact(pick) }
 
   // No recalled unit leaves, not even inside a package that's pulled whole.
@@ -21,13 +22,13 @@ pub fn plan(stock: Stock, order: Order, recalls: Recalls) -> List<Pick> {
   }
 
   // A worker who takes the picks in turn finds each thing to open or pull lying in the container.
-  claim every at, pick in result { can_follow(stock, result[..at], pick) }
+  claim every at, pick in result { can_follow(warehouse.stock, result[..at], pick) }
 
-  var contents = copy stock.contents, picks = List<Pick>()
-  for share in allocate(stock, order, recalls) {
+  var contents = copy warehouse.stock.contents, picks = List<Pick>()
+  for share in allocate(warehouse, order, recalls) {
     invariant every container, stacks in contents {
       every goods: Goods {
-        lying(stacks, goods) == lying_after(stock, picks, container, goods)
+        lying(stacks, goods) == lying_after(warehouse.stock, picks, container, goods)
       }
     }
 

@@ -3,7 +3,7 @@ import ./samples { order_of, warehouse_of }
 
 fn steps_for(contents: Str, wanted: Str) -> List<Text> {
   warehouse = warehouse_of("pallet P1 \{ {contents} }")
-  plan(warehouse.stock, order_of(wanted), recalls.parse("lot BAD")).flat_map(pick => {
+  plan(warehouse, order_of(wanted), recalls.parse("lot BAD")).flat_map(pick => {
     pick.opened.map(stack => "open {stack_text(stack)}")
       + pick.pulled.map(stack => "pull {stack_text(stack)}")
   })

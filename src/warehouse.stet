@@ -94,6 +94,11 @@ pub spec fn Warehouse.encloses(self, outer: Int, id: Int) -> Bool {
   is_inside(@levels, @containers, id, outer)
 }
 
+// Says whether a `reserve` stands on `id`, or on any container that it's inside.
+pub spec fn Warehouse.is_reserved(self, id: Int) -> Bool {
+  any outer, _ in @reservations { @encloses(outer, id) }
+}
+
 spec fn donated(history: [Transfer], lot: Lot) -> Int {
   history.sum(transfer => if transfer.route is :arrived(_) {
     units_among(transfer.stacks, lot)
@@ -212,7 +217,7 @@ pub fn Warehouse.send_container(edit self, id: ContainerId, fate: Fate, source: 
 
   claim is_all_put_down_to(fate, old self, self)
 
-  leaving = @enclosed_by(id)
+  leaving = @enclosed_by([id]).keys().sorted()
   for at, from in leaving {
     invariant every other: ContainerId {
       @gone.has(other) == ((old @gone).has(other) or leaving[..at].has(other))
@@ -314,43 +319,56 @@ pub fn Warehouse.around(self, id: ContainerId) -> List<ContainerId> {
   outers
 }
 
-// `id` and the containers inside it at any depth, in the order in which they were described.
-fn Warehouse.enclosed_by(self, id: ContainerId) -> List<ContainerId> {
-  require id < @containers.size
-  claim every other: ContainerId { result.has(other) == @encloses(id, other) }
+// The containers that no order may take from.
+pub fn Warehouse.reserved_containers(self) -> Set<ContainerId> {
+  claim every id: ContainerId { result.has(id) == @is_reserved(id) }
 
-  var found = List<ContainerId>(), waiting: List<ContainerId> = [id]
+  @enclosed_by(@reservations.keys())
+}
+
+// `tops` and the containers inside them at any depth.
+fn Warehouse.enclosed_by(self, tops: [ContainerId]) -> Set<ContainerId> {
+  require tops.all(top => top < @containers.size)
+  claim every other: ContainerId {
+    result.has(other) == any top in tops { @encloses(top, other) }
+  }
+
+  var found = Set<ContainerId>(), waiting = copy tops
   while waiting.pop() is some(next) {
     invariant every other: ContainerId {
-      if found.has(other) or waiting.has(other) { @encloses(id, other) }
+      if found.has(other) or waiting.has(other) {
+        any top in tops { @encloses(top, other) }
+      }
     }
 
-    invariant found.has(id) or waiting.has(id)
+    invariant every top in tops { found.has(top) or waiting.has(top) }
     invariant every other, container in @containers {
       if container.outer is some(outer) and found.has(outer) {
         found.has(other) or waiting.has(other)
       }
     }
 
-    found.push(next)
-    waiting.extend(@inner[next].keys())
+    // One of `tops` may be inside another, and is searched only once.
+    if found.add(next) { waiting.extend(@inner[next].keys()) }
   }
 
-  prove every other: ContainerId {
-    if @encloses(id, other) { found.has(other) }
+  prove every top in tops {
+    every other: ContainerId {
+      if @encloses(top, other) { found.has(other) }
+    }
   } by {
-    has_all_inside(@levels, @containers, found, id, other)
+    has_all_inside(@levels, @containers, found, top, other)
   }
 
-  found.sorted()
+  found
 }
 
-// A list that has a container, and whatever is directly in each of its members, has all that's
+// A set that has a container, and whatever is directly in each of its members, has all that's
 // inside that container.
 proof fn has_all_inside(
   levels: [Level],
   containers: [Container],
-  ids: [ContainerId],
+  ids: Set<ContainerId>,
   top: ContainerId,
   id: ContainerId,
 ) {
