@@ -4,8 +4,8 @@ import ./goods { Lot }
 import ./notation { lot_text, product_text, stack_text }
 import ./order { Order, units_of_product }
 import ./picking { Pick }
-import ./recalls { Recall, Recalls, locate }
-import ./stock { ContainerId, Holding }
+import ./recalls { Recall, Recalls, is_recalled, locate }
+import ./stock { ContainerId, Holding, held_at }
 import ./warehouse { Warehouse }
 
 pub fn write(warehouse: Warehouse, order: Order, recalls: Recalls, picks: [Pick]) -> Text {
@@ -25,7 +25,7 @@ pub fn write(warehouse: Warehouse, order: Order, recalls: Recalls, picks: [Pick]
     for pick in picks_here { sheet.add(pick_text(pick, recalls, lookalikes)) }
   }
 
-  sheet + "\n" + summary(order, picks, recalled)
+  sheet + "\n" + summary(order, picks, recalled, clean_reserved(warehouse, recalls))
 }
 
 pub fn is_short(order: Order, picks: [Pick]) -> Bool {
@@ -105,19 +105,33 @@ fn pick_text(pick: Pick, recalls: Recalls, lookalikes: Map<Lot, List<Recall>>) -
   text
 }
 
-fn summary(order: Order, picks: [Pick], recalled: [Holding]) -> Text {
+// The goods that only a reservation keeps from an order. Recalled ones are counted as that.
+fn clean_reserved(warehouse: Warehouse, recalls: Recalls) -> List<Holding> {
+  claim every container: ContainerId, lot: Lot {
+    held_at(result, container, lot)
+      == if warehouse.is_reserved(container) and not is_recalled(recalls, lot) {
+        warehouse.stock.units_at(container, lot)
+      } else {
+        0
+      }
+  }
+
+  reserved = warehouse.reserved_containers()
+  if reserved.is_empty() { return [] }
+  warehouse.stock.holdings()
+    .filter(held => reserved.has(held.container) and not recalls.cover(held.lot))
+}
+
+fn summary(order: Order, picks: [Pick], recalled: [Holding], reserved: [Holding]) -> Text {
   picked = units_by_product(picks.map(pick => pick.share))
-  held_back = units_by_product(recalled)
+  recalled_units = units_by_product(recalled)
+  reserved_units = units_by_product(reserved)
   var rows: List<List<Text>> = [["Product", "Ordered", "Picked"]]
   for product, ordered in order {
     units = picked.get(product) else 0
     var row: List<Text> = [product_text(product), ordered.with_commas(), units.with_commas()]
     if units < ordered {
-      reason = match held_back.get(product) {
-        some(count) => "{count.with_commas()} recalled"
-        none => if units == 0 { "not in stock" } else { "no more in stock" }
-      }
-
+      reason = shortage_reason(units, recalled_units.get(product), reserved_units.get(product))
       row.push("SHORT by {(ordered - units).with_commas()} ({reason})")
     }
 
@@ -125,6 +139,14 @@ fn summary(order: Order, picks: [Pick], recalled: [Holding]) -> Text {
   }
 
   unicode.format_table(rows, [:left, :right, :right])
+}
+
+fn shortage_reason(picked: Int, recalled: Int?, reserved: Int?) -> Text {
+  var reasons = List<Text>()
+  if recalled is some(count) { reasons.push("{count.with_commas()} recalled") }
+  if reserved is some(count) { reasons.push("{count.with_commas()} reserved") }
+  if not reasons.is_empty() { return reasons.join(", ") }
+  if picked == 0 { "not in stock" } else { "no more in stock" }
 }
 
 fn units_by_product(holdings: [Holding]) -> Map<Text, Int> {
