@@ -1,7 +1,7 @@
 // These tests run the real main on a simulated machine.
 import shlex
 import server/scenarios { CommandResult, run_command, start_command, write_file }
-import ./model { Amount, Event, History, Model, Place, Repacking }
+import ./model { Amount, Event, History, Model, Place, Promise, Repacking }
 import ./model_items { Batch }
 import ./model_recalls { Notice, is_recalled, recall_sheet_for, unpadded }
 import ./model_worker { follow_pick_sheet, ship_by_pick_sheet }
@@ -1131,11 +1131,16 @@ test "a box stays reserved when its pallet is released, until it's shipped" with
 
 type Notices = List<Notice> where it.size <= 3
 
-fn summary_row(product: Str, ordered: Int, missing: Int, held_back: Int) -> Text {
+fn summary_row(product: Str, ordered: Int, missing: Int, held_back: Int, reserved: Int) -> Text {
   row = "{product} {ordered} {ordered - missing}"
   if missing == 0 { return row }
   if held_back > 0 {
-    return "{row} SHORT by {missing} ({held_back.with_commas()} recalled)"
+    also = if reserved > 0 { ", {reserved.with_commas()} reserved" } else { "" }
+    return "{row} SHORT by {missing} ({held_back.with_commas()} recalled{also})"
+  }
+
+  if reserved > 0 {
+    return "{row} SHORT by {missing} ({reserved.with_commas()} reserved)"
   }
 
   "{row} SHORT by {missing} ({if missing == ordered { "not" } else { "no more" }} in stock)"
@@ -1180,16 +1185,17 @@ fn check_sheets(model: Model, notices: Notices, beans: Amount, corn: Amount) {
     var summary: List<Text> = ["Product Ordered Picked"]
     for (product, ordered) in [("beans", Int(beans)), ("corn", Int(corn))] {
       lots = Batch.all.filter(batch => batch.product == product)
-      var missing = ordered
+      var missing = ordered, reserved = 0
       for place in Place.all {
         clean = lots.sum(batch => if recalled.has(batch) { 0 } else { model.held(place, batch) })
         taken = picked.count(((from, batch)) => from == place and lots.has(batch))
-        expect taken == min(missing, clean)
+        if model.is_reserved(place) { reserved += clean }
+        expect taken == if model.is_reserved(place) { 0 } else { min(missing, clean) }
         missing -= taken
       }
 
       held_back = lots.sum(batch => if recalled.has(batch) { model.total(batch) } else { 0 })
-      summary.push(summary_row(product, ordered, missing, held_back))
+      summary.push(summary_row(product, ordered, missing, held_back, reserved))
     }
 
     expect unpadded(pick_sheet).last_items(3) == summary
@@ -1204,7 +1210,10 @@ test "what --ship-to prints is accepted next, and removes just what the model's 
   beans: Amount,
   corn: Amount,
 ) with scenarios {
-  before = Model(history).after(events)
+  check_ship_file(Model(history).after(events), notices, beans, corn)
+}
+
+fn check_ship_file(before: Model, notices: Notices, beans: Amount, corn: Amount) {
   with_files(() => {
     write_file("stock", before.lines.join("\n"))
     write_file("recalls", notices.map(notice => notice.line).join("\n"))
@@ -1224,6 +1233,41 @@ test "what --ship-to prints is accepted next, and removes just what the model's 
     }
 
     expect unpadded(sheet) == recall_sheet_for(after, [:any_a, :beans_b])
+  })
+}
+
+type Promises = List<Promise> where it.size <= 6
+
+test "both sheets and --ship-to agree with the model while containers are reserved" (
+  history: History,
+  promises: Promises,
+  notices: Notices,
+  beans: Amount,
+  corn: Amount,
+) with scenarios {
+  model = Model(history).after_promises(promises)
+  check_sheets(model, notices, beans, corn)
+  check_ship_file(model, notices, beans, corn)
+}
+
+test "once everything is released, it's as if nothing had been reserved" (
+  history: History,
+  promises: Promises,
+  notices: Notices,
+  beans: Amount,
+  corn: Amount,
+) with scenarios {
+  lines = Model(history).after_promises(promises).with_all_released().lines
+  with_files(() => {
+    write_file("recalls", notices.map(notice => notice.line).join("\n"))
+    write_file("order", "{beans} beans\n{corn} corn")
+    write_file("stock", lines.join("\n"))
+    released = run_command("stock -r recalls -o order")
+    expect released.stdout.starts_with("PICK SHEET")
+
+    // The lines become comments, so that the trails keep their line numbers.
+    write_file("stock", lines.join("\n").replace("reserve ", "# ").replace("release ", "# "))
+    expect run_command("stock -r recalls -o order") == released
   })
 }
 

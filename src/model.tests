@@ -45,6 +45,9 @@ pub type Event =
   | packages_leave(Few, which: u8, Place, Outlet)
   | container_leaves(Place, Outlet)
 
+// A container is reserved, or released if its own `reserve` stands, and then more may happen.
+pub data Promise { place: Place, then: Event? }
+
 // `nests` says of each container whether the next is described between its braces.
 pub data History { nests: [Bool; 3], donations: List<Donation>, repackings: List<Repacking> }
 
@@ -79,6 +82,7 @@ pub type Model {
   contents: [List<Item>; 4] = [[], [], [], []],
   outers: Map<Place, Place> = Map(),
   gone: Set<Place> = Set(),
+  promised: Set<Place> = Set(),
   pub readonly lines: List<Text> = [],
   pub readonly trips: List<Trip> = [],
 }
@@ -139,6 +143,35 @@ pub fn Model.after(take self, events: [Event]) -> Model {
   }
 
   self
+}
+
+pub fn Model.after_promises(take self, promises: [Promise]) -> Model {
+  var model = self
+  for promise in promises {
+    model.reserve_or_release(promise.place)
+    if promise.then is some(event) { model = model.after([event]) }
+  }
+
+  model
+}
+
+pub fn Model.with_all_released(take self) -> Model {
+  for place in @promised.keys() { @reserve_or_release(place) }
+  self
+}
+
+fn Model.reserve_or_release(edit self, place: Place) {
+  if @gone.has(place) { return }
+  if @promised.add(place) {
+    @lines.push("reserve {place.label}")
+  } else {
+    @lines.push("release {place.label}")
+    _ = @promised.swap_remove(place)
+  }
+}
+
+pub fn Model.is_reserved(self, place: Place) -> Bool {
+  @promised.has(place) or @around(place).any(outer => @promised.has(outer))
 }
 
 fn Event.places(self) -> List<Place> {

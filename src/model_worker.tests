@@ -24,6 +24,7 @@ pub fn follow_pick_sheet(
     heading = entries[0].lines()
     place = place_in(model, heading[0])
     expect visited.add(place) and entries.size > 1
+    expect not model.is_reserved(place)
     expect heading[1..].map(line => "{line.trim()}") == cautions_at(model, notices, place)
 
     var items = copy model.lying_at(place), seen = Set<Batch>()
