@@ -18,6 +18,13 @@ grep -qx 'beans  *19,200,000  19,200,000' out
 grep -qx 'beans lot BAD: set aside 200,000 units' out
 test "$(grep -c '\[ \] 7 from box M' out)" = 20000
 
+# With every pallet reserved, only the boxes are left, and they hold nothing clean.
+awk 'BEGIN { for (i = 0; i < 20000; i++) print "reserve P" i }' > promised
+code=0
+"$PROGRAM" many promised --recalls recalls --order order > out || code=$?
+test $code = 4
+grep -qF 'SHORT by 19,200,000 (200,000 recalled, 19,200,000 reserved)' out
+
 # That order is recorded, and then each box goes to an agency of its own.
 "$PROGRAM" many --recalls recalls --order order --ship-to Hope > monday
 awk 'BEGIN { for (i = 0; i < 20000; i++) print "ship box M" i " to Agency" i }' > tuesday
@@ -45,6 +52,19 @@ awk 'BEGIN {
 echo '5 beans' > order
 "$PROGRAM" nested --recalls recalls --order order > out
 test "$(grep CAUTION out)" = "  CAUTION: don't pick beans lot BAD, which is recalled (in box B0)"
+
+# All of those boxes are reserved, and then all but the outermost are released.
+awk 'BEGIN {
+  print "move 2 beans lot A from P to B0"
+  for (i = 0; i <= 100000; i++) print "reserve B" i
+}' > reserved
+awk 'BEGIN { for (i = 0; i < 100000; i++) print "release B" i }' > released
+for files in 'reserved' 'reserved released'; do
+  code=0
+  "$PROGRAM" nested $files --recalls recalls --order order > out || code=$?
+  test $code = 4
+  grep -qF 'SHORT by 2 (1 recalled, 2 reserved)' out
+done
 
 echo 'ship pallet P to Hope' > gone
 "$PROGRAM" nested gone --recalls recalls > out
