@@ -39,7 +39,7 @@ unit. Pickers then follow a container's steps from the top. They skip any `open`
 | 1 | A file is malformed or contradicts itself. No sheet is printed. |
 | 2 | The command line is wrong, a file can't be read, or a stock file is a copy. No sheet is printed. |
 | 3 | The sheets couldn't be written in full. |
-| 4 | The sheets were printed, but there isn't enough clean stock for the order. |
+| 4 | The sheets were printed, but there isn't enough clean, unreserved stock for the order. |
 
 The first mistake is shown with its file, line and column:
 
@@ -48,13 +48,13 @@ The first mistake is shown with its file, line and column:
            ^
 
 ## Recording an order
-1. Print the sheets as above, and have the order picked.
-2. Once it has gone, run the same command with `--ship-to`, and save what it prints in a new file:
+1. Print the sheets as above.
+2. Straight away, run the same command with `--ship-to`, and save what it prints in a new file:
 
        ../tmp/main pallets.txt repacking.txt --order order.txt --recalls recalls.txt \
          --ship-to "Hope Pantry" > monday.txt
 
-3. From then on, name that file after the others:
+3. Once the order has gone, and from then on, name that file after those that it was planned from:
 
        ../tmp/main pallets.txt repacking.txt monday.txt --recalls recalls.txt
 
@@ -68,9 +68,11 @@ The comment keeps a repeated order from being refused as a copy. A short order r
 picked, and exits with 4. `--ship-to` needs `--order`, can be given only once, and takes any name
 that a stock file could hold in quotes.
 
-**Step 2 plans the order again, so give it just the files that step 1 had.** With a new recall or
-another stock file, it could record other goods than those that went. So put the `discard` lines for
-a recall after the order's file. If the pickers did something else, edit the file to say so.
+**Step 2 plans the order afresh, so save its file when the sheets are printed.** Later, with a new
+recall, reservation or other stock line, it could record other goods than those that went. Until the
+file is named, its goods still count as here, and another order can be sent for them. Put the
+`discard` lines for a recall after the order's file. If the pickers did something else, edit the
+file to say so.
 
 If corn lot C-7 is recalled later, its entry on the recall sheet has these lines:
 
@@ -129,6 +131,22 @@ An agency's name is written and matched as a product's is. A container has to be
 kind. Once it has left, no line can name it or any that was inside it, and their labels can't be used
 again. Picks, cautions and shortages count only what's still here.
 
+And they say what's already promised:
+
+| Line | Meaning |
+|-|-|
+| `reserve M1` | Keeps a labeled container back from orders, with all that's inside it at any depth. |
+| `release M1` | Undoes that label's own `reserve`, and no other. |
+
+What counts is where things stand after the last line. Whatever is put in becomes reserved. Goods
+that are moved out are free, and so is a box that's taken off a reserved pallet, unless it's reserved
+itself. Every other line still works on a reserved container, so it can be topped up or shipped. It's
+a mistake to reserve a label whose own `reserve` still stands, or to release one with none standing.
+
+An order that the other stock can't fill is short, as in `SHORT by 4 (6 recalled, 4 reserved)`. A
+unit that's both counts as recalled. **A reservation doesn't hide goods from a recall:** the recall
+sheet still sends its worker to a reserved container, and pickers are still cautioned about it.
+
 A stock file with exactly the same bytes as an earlier one is refused as a stray copy, unless it has
 only comments and blank lines. If two days' moves really were the same, add a comment to one file.
 
@@ -156,8 +174,12 @@ These hold for any stock, order and recalls, once they've been read:
   and no clean unit.
 - What's chosen for pulling has no recalled unit, even inside a whole package. Each pick pulls
   exactly its count, all of one lot.
+- No pick is from a container that's reserved, or that's inside a reserved one at any depth.
+- Reserving or releasing a container changes nothing but that container's own reservation.
 - The picks never take more of a lot than their container has. Each product gets what was ordered,
-  or else all of its clean stock, and the order counts as short just when some product got less.
+  or else all of its clean stock that isn't reserved, and the order counts as short just when some
+  product got less.
+- The goods that a shortage's `reserved` count is made from are just the clean, reserved ones.
 - In the stock as it's recorded, the planned steps can be carried out in order. Whatever is to be
   opened or pulled is lying in its container by then, and isn't still sealed in something else.
 - Of the recalled goods that were found, those chosen for a container's cautions are just the ones
@@ -179,12 +201,15 @@ differently from its recall counts as clean, and can be picked.
 - Reading the files, finding their mistakes and stray copies, and the messages and exit codes.
 - Which container stands in which, and when a line that takes or opens sealed packages is refused.
 - That a line that names a container that has left is refused.
+- When a `reserve` or `release` is refused, and that no other line changes which labels have a
+  `reserve` standing.
+- That once everything is released, the picks are the same as if nothing had been reserved.
 - That what `--ship-to` prints is accepted next, and removes just the packages that are pulled.
 - Which containers are picked from first, and which packages get opened or pulled whole.
 - That a picker who comes after the recall, and skips the marked steps, still finds everything.
 - The text of both sheets, including the order of the printed steps, their marks, the locations, the
-  trails, which lots get an entry, the `call` and `Arrived` lines, and the printing of the warnings
-  about recalled and similar lots.
+  trails, which lots get an entry, the `call` and `Arrived` lines, the reasons for a shortage, and
+  the printing of the warnings about recalled and similar lots.
 
 For generated histories of four containers, the sheets are checked against a model that tracks every
 unit and package (src/model*.tests). A worker in that model carries out the pick sheet line by line,
