@@ -155,50 +155,59 @@ only comments and blank lines. If two days' moves really were the same, add a co
 **Recalls** have a line for each lot: `beans lot B-101`, or `lot B-101` for that code of any product.
 
 ## What's proved
-These hold for any stock, order and recalls, once they've been read:
+These hold for any stock, order and recalls, within the limits that follow the lists.
+
+Counts:
 - A container's count of each lot is its packing multiplied out, at every depth.
 - Of each lot, what's here and what has left always add up to what was donated.
 - No repacking line changes the total of any lot. A move takes from one container just what it adds
-  to the other, and a move of single units is refused for lack of stock only if there are too few.
-- Shipping or discarding goods takes just their units from their container, and for single units is
-  refused for lack of stock only if there are too few.
-- When a labeled container leaves, it and all those inside it are emptied, and no others. A container
-  that has left holds nothing from then on.
-- Either way, just the units that went are recorded, for that agency or as discarded. The totals
-  that `call` lines are printed from have every agency that got a lot, with its exact count, and no
-  other.
-- The recorded arrivals, moves and departures, from which trails are printed, add up to what each
-  container has of each lot.
+  to the other.
+- Shipping or discarding goods takes just their units from their container.
+- Moving, shipping or discarding single units is refused for lack of stock only if there are
+  too few.
+- When a labeled container leaves, it and all those inside it are emptied for good, and no others.
+- Just the units that left are recorded, for their agency or as discarded.
+- The recorded arrivals, moves and departures add up to what each container has of each lot.
 - No two containers have the same label, and none is ever inside itself.
-- The search for recalled goods finds every unit of a recalled lot, in the container that has it,
-  and no clean unit.
-- What's chosen for pulling has no recalled unit, even inside a whole package. Each pick pulls
-  exactly its count, all of one lot.
+
+Recalls:
+- Every unit of a recalled lot that's still here is found, in the container that has it, reserved or
+  not. No clean unit is counted as recalled.
+- The agencies to call about a lot are just those that got it, each with its exact count.
+- No recalled unit is picked, even inside a whole package.
+- A picker's cautions cover just the recalled goods that are in that container, at any depth.
+- A package counts as opened for the recall just if it holds a recalled unit, at any depth.
+
+Orders:
+- Each product gets what was ordered, or else all of its clean stock that isn't reserved. The order
+  counts as short just when some product got less.
+- Each pick pulls exactly its count, all of one lot. The picks never take more of a lot than their
+  container has.
+- The steps can be carried out in order: whatever is to be opened or pulled is lying in its container
+  by then, and isn't still sealed in something else.
 - No pick is from a container that's reserved, or that's inside a reserved one at any depth.
 - Reserving or releasing a container changes nothing but that container's own reservation.
-- The picks never take more of a lot than their container has. Each product gets what was ordered,
-  or else all of its clean stock that isn't reserved, and the order counts as short just when some
-  product got less.
-- The goods that a shortage's `reserved` count is made from are just the clean, reserved ones.
-- In the stock as it's recorded, the planned steps can be carried out in order. Whatever is to be
-  opened or pulled is lying in its container by then, and isn't still sealed in something else.
-- Of the recalled goods that were found, those chosen for a container's cautions are just the ones
-  that are in it, or in a labeled container inside it at any depth.
-- The test for marking an `open` step says yes just if the package holds a recalled unit, at any
-  depth.
+- The goods that count as reserved in a shortage are just those that are reserved and not recalled.
 
-And of the command as a whole:
+The command:
 - No sheet is printed after a file couldn't be read, or a mistake was found in one.
 - Every file of recalls that's named is read, and the picks and both sheets are given all of them.
-- The file for `--ship-to` is written from the picks that were planned.
+- The file for `--ship-to` is written from the picks that were planned in that same run, which may
+  not be those on a sheet that was printed earlier.
 
-The proofs begin after the text is parsed, and end before the sheets are written as text. They're
-about runs that finish, and don't rule out a crash. They take the packaging as recorded, which is a
-guess if a volunteer opened a package and no line says which (see NOTES.md). A lot that's spelled
-differently from its recall counts as clean, and can be picked.
+The limits:
+- The proofs are about the command's own record of the stock, the order and the recalls. That each
+  line of your files goes into that record, with the right goods, container and agency, is only
+  tested. So is turning the answers into the text of a sheet, or of the `--ship-to` file.
+- A lot that's spelled differently from its recall counts as clean, and can be picked. The warning
+  about similar lots is only tested, and misses some (see REVIEWS.md).
+- The recorded packaging is a guess if a volunteer opened a package and no line says which (see
+  NOTES.md).
+- The proofs are about runs that finish, and don't rule out a crash.
 
 ## What's only tested
-- Reading the files, finding their mistakes and stray copies, and the messages and exit codes.
+- Reading the files, doing what each line says, finding their mistakes and stray copies, and the
+  messages and exit codes.
 - Which container stands in which, and when a line that takes or opens sealed packages is refused.
 - That a line that names a container that has left is refused.
 - When a `reserve` or `release` is refused, and that no other line changes which labels have a
