@@ -1,12 +1,7 @@
 # Notes
 
 ## Open questions
-- **Should a recall reach into a reserved container?** The ticket says to treat one as gone, so that
-  the sheets send nobody to it. But rules 3, 8 and 10 would break, and recalled food would go out in
-  the promised box. So a reservation only holds back picks. The recall sheet, its CHECK list and the
-  pickers' cautions cover reserved goods like any others that are here.
-- **How does a shortage count a unit that's both recalled and reserved?** Once, as recalled. So the
-  reserved units are just those that a `release` would make available.
+None.
 
 ## Rules that must always hold
 1. Counts multiply out exactly, however deep the packing goes.
@@ -41,7 +36,7 @@
 - A flagged lot isn't recalled. Both sheets flag it for a person to check, but it's picked like any
   other, with the usual exit code.
 - The CHECK list ends with a line for each flagged lot and each agency that got it. They're sorted
-  by product and code, and then as `call` lines are. What was discarded isn't listed.
+  by product and code, and then as `call` lines are. It lists reserved goods, but not discarded ones.
 - A recall that matches no lot that ever arrived isn't an error. The recall sheet lists it.
 - Agencies are called in the order in which they first got the lot. Lots that have wholly left come
   after those still here, sorted by product and then code, in byte order.
