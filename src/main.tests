@@ -877,6 +877,109 @@ test "a repeated order isn't refused as a copy after an earlier shipment is stru
   })
 }
 
+test "the recall sheet warns of an order's file that was left out, even with no recalls"
+    with scenarios {
+  sheets = """
+    PICK SHEET
+
+    From pallet P1
+      [ ] 2 beans lot A
+            pull 2 loose
+
+    Product  Ordered  Picked
+    beans          2       2
+
+
+    RECALL SHEET
+    CHECK: is a stock file missing? tue counts 10 shipped before it, but the earlier files have 0.
+
+    No lots are recalled.
+
+    """
+
+  with_files(() => {
+    write_file("s", "pallet P1 \{ 10 beans lot A, 10 beans lot B }\n")
+    write_file("tue", "# Units shipped before this: 10\nship 10 beans lot B from P1 to grace\n")
+    write_file("o", "2 beans\n")
+    expect run_command("s tue -r empty -o o") == CommandResult { stdout: sheets }
+    expect run_command("s tue -r empty -o o --ship-to Hope") == CommandResult {
+      stdout: "# Units shipped before this: 10\nship 2 beans lot A from P1 to hope\n",
+    }
+  })
+}
+
+test "only the first file that counts too many is named, and discards don't count" with scenarios {
+  stock = """
+    pallet P1 \{ 2,300 beans lot A, 10 beans lot B }
+    discard 1,200 beans lot A from P1
+    ship 3 beans lot B from P1 to Zion
+    """
+
+  sheet = """
+    RECALL SHEET
+    CHECK: is a stock file missing? tue counts 1,003 shipped before it, but the earlier files have 3.
+
+    beans lot A: set aside 1,100 units
+      [ ] 1,100 from pallet P1
+            1,100 loose
+      Arrived 2,300 = 1,100 here + 0 shipped + 1,200 discarded
+      Trail:
+        s:1  2,300  arrived with pallet P1
+        s:2  1,200  discarded from pallet P1
+
+    """
+
+  with_files(() => {
+    write_file("s", stock)
+    write_file(
+      "tue",
+      "# Units shipped before this: 1003\r\nship 4 beans lot B from P1 to grace\r\n",
+    )
+    write_file("wed", "# Units shipped before this: 1007\nship 1 beans lot B from P1 to grace\n")
+    write_file("r", "beans lot A\n")
+    expect run_command("s tue wed -r r") == CommandResult { stdout: sheet }
+  })
+}
+
+test "there's no warning for more units than a file counts, or for a count on a later line"
+    with scenarios {
+  sheet = """
+    RECALL SHEET
+
+    7up lot U: set aside 4 units
+      [ ] 4 from pallet P1
+            4 loose
+      [ ] call hope: 1 shipped
+      Arrived 5 = 4 here + 1 shipped + 0 discarded
+      Trail:
+        s:1    5  arrived with pallet P1
+        mon:2  1  shipped from pallet P1 to hope
+
+    409 lot N: set aside 2 units
+      [ ] 2 from pallet P1
+            2 loose
+      [ ] call grace: 2 shipped
+      [ ] call hope: 1 shipped
+      Arrived 5 = 2 here + 3 shipped + 0 discarded
+      Trail:
+        s:1    5  arrived with pallet P1
+        tue:2  2  shipped from pallet P1 to grace
+        wed:2  1  shipped from pallet P1 to hope
+
+    """
+
+  with_files(() => {
+    write_file("s", "pallet P1 \{ 5 7up lot U, 5 \"409\" lot N }\n")
+    write_file("mon", "# Units shipped before this: 0\nship 1 7up lot U from P1 to hope\n")
+    write_file("tue", "# Units shipped before this: 0\nship 2 \"409\" lot N from P1 to grace\n")
+    write_file("wed", "# Units shipped before this: 3\nship 1 \"409\" lot N from P1 to hope\n")
+    write_file("thu", "# A note\n# Units shipped before this: 99\n")
+    write_file("fri", "\n")
+    write_file("r", "7up lot U\n\"409\" lot N\n")
+    expect run_command("s mon tue wed thu fri -r r") == CommandResult { stdout: sheet }
+  })
+}
+
 test "--ship-to needs an order, and can't be repeated" with scenarios {
   with_files(() => {
     (options, problem) = each(
