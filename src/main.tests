@@ -980,6 +980,97 @@ test "there's no warning for more units than a file counts, or for a count on a 
   })
 }
 
+// How a day's beans left. Only `ordered` is saved by --ship-to.
+type Exit = ordered | by_hand | in_a_box | thrown_away
+type Units = Int where 1 <= it <= 2000
+data Outing { exit: Exit, units: Units, is_named: Bool }
+type Outings = List<Outing> where it.size <= 6
+
+// `earlier` names the stock files of all the days before.
+fn file_for(outing: Outing, day: Int, earlier: Str) -> Text {
+  beans = "{outing.units} beans lot A"
+  match outing.exit {
+    :ordered => {
+      write_file("o", "{outing.units} beans")
+      run_command("{earlier} -r empty -o o --ship-to Hope").stdout
+    }
+    :by_hand => "ship {beans} from P to Zion # day {day}"
+    :in_a_box => "crate {day} \{ box M{day} \{ 1 case of {beans} } }\nship crate {day} to Zion"
+    :thrown_away => "discard {beans} from P # day {day}"
+  }
+}
+
+test "whichever files are left out, the first saved order that misses a shipment is named" (
+  outings: Outings,
+  notices: Notices,
+) with scenarios {
+  with_files(() => {
+    write_file("s", "pallet P \{ 20,000 beans lot A }")
+    var all = "s", named = "s", shipped = 0, found = 0, warning = ""
+    var files = List<Text>()
+    for day, outing in outings {
+      files.push(file_for(outing, day, all))
+      write_file("day{day}", files[day])
+      all.add(" day{day}")
+      if outing.is_named and outing.exit is :ordered and found < shipped and warning == "" {
+        warning = "CHECK: is a stock file missing? day{day} counts {shipped.with_commas()} shipped"
+          + " before it, but the earlier files have {found.with_commas()}.\n"
+      }
+
+      if outing.is_named { named.add(" day{day}") }
+      if outing.exit is :thrown_away { continue }
+      shipped += outing.units
+      if outing.is_named { found += outing.units }
+    }
+
+    write_file("r", notices.map(notice => notice.line).join("\n"))
+    write_file("o", "5 beans")
+    commands = ["", "-o o", "-o o --ship-to Grace"].map(options => "{named} -r r {options}")
+    warned = commands.map(command => run_command(command))
+
+    // The warning is all that the counts change.
+    for day, file in files {
+      write_file("day{day}", file.replace("# Units", "# Day {day}:"))
+    }
+
+    for at, command in commands {
+      plain = run_command(command)
+      expect plain.stderr == ""
+      expect warned[at] == CommandResult {
+        ..plain,
+        stdout: plain.stdout.replace("RECALL SHEET\n", "RECALL SHEET\n{warning}"),
+      }
+    }
+  })
+}
+
+test "a count is still read after it's been edited, and other comments aren't counts"
+    with scenarios {
+  (first_line, counted) = each(
+    ("# Units shipped before this: 1200", "1,200"),
+    ("\u{feff}# Units shipped before this: 1200 \t\r\n", "1,200"),
+    ("  #  UNITS shipped before this:  1,200\n", "1,200"),
+    ("# Units shipped before this: 007\n", "7"),
+    ("# Units shipped before this: 9223372036854775808\n", "9,223,372,036,854,775,808"),
+    ("# Units shipped before this: 000\n", ""),
+    ("# Units shipped before this:\n# 5", ""),
+    ("# Units shipped before this: ,\n", ""),
+    ("# Units shipped before this: -5\n", ""),
+    ("# Units shipped before this: 5 or so\n", ""),
+    ("# Units ordered before this: 5\n", ""),
+    ("\n# Units shipped before this: 5\n", ""),
+  )
+
+  warning = "CHECK: is a stock file missing? s counts {counted} shipped before it,"
+    + " but the earlier files have 0.\n"
+  with_files(() => {
+    write_file("s", first_line)
+    expect run_command("s -r empty") == CommandResult {
+      stdout: "RECALL SHEET\n{if counted == "" { "" } else { warning }}\nNo lots are recalled.\n",
+    }
+  })
+}
+
 test "--ship-to needs an order, and can't be repeated" with scenarios {
   with_files(() => {
     (options, problem) = each(
