@@ -22,6 +22,7 @@ None.
     pulls, package for package.
 13. No order takes a unit from a reserved container, however deep it lies.
 14. Once everything is released, I get the same picks as if nothing had been reserved.
+15. If a saved order counts more earlier shipments than my files have, the recall sheet tells me.
 
 ## Other rules
 - A lot is a product and a code. The same code on another product is another lot.
@@ -59,6 +60,8 @@ None.
   a product twice in an order.
 - One file that's named twice is told so, and isn't called a copy, since no comment would help.
   That goes for a blank one too. Files of recalls may be copies.
+- The count on a stock file's first line is still read if its case or the width of its spaces has
+  changed, or it has commas. With anything after the number, the line is an ordinary comment.
 - If what `--ship-to` prints would be refused as a copy, which takes an older file that was edited
   or left out, it ends with the extra comment `# This is not a copy.`
 - A label is for one container, so a plural such as `pallets P1-P4` is refused.

@@ -74,6 +74,17 @@ file is named, its goods still count as here, and another order can be sent for 
 `discard` lines for a recall after the order's file. If the pickers did something else, edit the
 file to say so.
 
+If the files before a saved order ship fewer units than its first line counts, the recall sheet
+begins with a warning, even if nothing is recalled:
+
+    CHECK: is a stock file missing? tue counts 10 shipped before it, but the earlier files have 0.
+
+It names only the first such file. Discards don't count, and more units than stated are fine. You may
+have corrected an older file, so the exit code stays the same, and so does what `--ship-to` prints.
+**Leaving out the latest file isn't noticed,** nor any other with no saved order after it. Nor is one
+that ships nothing, or whose units are made up for by extra shipments in other files. The count has
+to stay on the first line, so add your own comments below it.
+
 If corn lot C-7 is recalled later, its entry on the recall sheet has these lines:
 
       [ ] call "hope pantry": 8 shipped
@@ -214,6 +225,7 @@ The limits:
   `reserve` standing.
 - That once everything is released, the picks are the same as if nothing had been reserved.
 - That what `--ship-to` prints is accepted next, and removes just the packages that are pulled.
+- That the recall sheet warns of a saved order that counts more earlier shipments than the files have.
 - Which containers are picked from first, and which packages get opened or pulled whole.
 - That a picker who comes after the recall, and skips the marked steps, still finds everything.
 - The text of both sheets, including the order of the printed steps, their marks, the locations, the

@@ -4,11 +4,12 @@ import io
 import system
 import ./notation
 import ./order { Order }
+import ./outflow { total_shipped }
 import ./pick_sheet
 import ./picking
 import ./recall_sheet
 import ./recalls { Recall, Recalls }
-import ./ship_file
+import ./ship_file { Shortfall }
 import ./stock_file
 import ./syntax { Mistake }
 import ./warehouse { Warehouse }
@@ -62,8 +63,10 @@ fn shown(mistake: Mistake, file: cli.File, text: Str) -> Failure {
 
 type FilesByBytes = Map<List<u8>, List<cli.File>>
 
-fn read_warehouse(files: [cli.File], edit files_by_bytes: FilesByBytes) -> Warehouse {
-  var warehouse = Warehouse()
+// Also returns the first sign that a file was left out.
+fn read_warehouse(files: [cli.File], edit files_by_bytes: FilesByBytes) -> (Warehouse, Shortfall?) {
+  var warehouse = Warehouse(), shipped = 0
+  var shortfall: Shortfall? = none
   for file in files {
     bytes = read_bytes(file)
     text = decoded(file, bytes)
@@ -89,10 +92,16 @@ fn read_warehouse(files: [cli.File], edit files_by_bytes: FilesByBytes) -> Wareh
     }
 
     twins.push(file)
+    if shortfall is none {
+      shortfall = ship_file.shortfall_in(file.text(), text, shipped)
+    }
+
+    earlier_transfers = warehouse.history.size
     stock_file.apply(edit warehouse, file.text(), text) catch e { fail shown(e, file, text) }
+    shipped += total_shipped(warehouse.history[earlier_transfers..])
   }
 
-  warehouse
+  (warehouse, shortfall)
 }
 
 // The total in a new file's comment can come round again if an older shipment has been corrected,
@@ -146,7 +155,7 @@ fn run(options: Options, agency: Text?) -> u8 {
     last read_recalls returned read and identical(read, against)
   }
 
-  claim before recall_sheet.write(_, against) {
+  claim before recall_sheet.write(_, against, _) {
     last read_recalls returned read and identical(read, against)
   }
 
@@ -156,7 +165,7 @@ fn run(options: Options, agency: Text?) -> u8 {
   }
 
   var stock_files = FilesByBytes()
-  warehouse = read_warehouse(options.stock, edit stock_files)
+  (warehouse, shortfall) = read_warehouse(options.stock, edit stock_files)
   recalled = read_recalls(options.recalls)
   var output = "", is_short = false
   if not options.order.is_empty() {
@@ -169,7 +178,10 @@ fn run(options: Options, agency: Text?) -> u8 {
     }
   }
 
-  if agency is none { output.add(recall_sheet.write(warehouse, recalled)) }
+  if agency is none {
+    output.add(recall_sheet.write(warehouse, recalled, shortfall))
+  }
+
   io.with_stdout(add => add(output)) catch e { fail Failure.output_lost("{e}") }
   if is_short { 4 } else { 0 }
 }

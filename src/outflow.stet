@@ -70,3 +70,8 @@ pub fn units_shipped(outflow: Outflow) -> Int {
 }
 
 pub fn units_discarded(outflow: Outflow) -> Int { outflow.get(:discarded) else 0 }
+
+// The units of all lots that went to any agency.
+pub fn total_shipped(history: [Transfer]) -> Int {
+  outflows_in(history).values().sum(outflow => units_shipped(outflow))
+}

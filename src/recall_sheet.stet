@@ -5,11 +5,13 @@ import ./notation { agency_text, lot_text, stack_text }
 import ./outflow { Outflow, outflows_in, shipments, units_discarded, units_shipped }
 import ./packing
 import ./recalls { Recall, Recalls, locate }
+import ./ship_file { Shortfall }
 import ./stock { Holding }
 import ./warehouse { Transfer, Warehouse }
 
-pub fn write(warehouse: Warehouse, recalls: Recalls) -> Text {
+pub fn write(warehouse: Warehouse, recalls: Recalls, shortfall: Shortfall?) -> Text {
   var sheet = "RECALL SHEET\n"
+  if shortfall is some(first) { sheet.add(shortfall_text(first)) }
   if recalls.listed.is_empty() { return sheet + "\nNo lots are recalled.\n" }
 
   here = locate(warehouse.stock, recalls).group_by(held => held.lot)
@@ -40,6 +42,11 @@ pub fn write(warehouse: Warehouse, recalls: Recalls) -> Text {
   if not unmatched.is_empty() { sheet.add("\nRecalled, but not in stock:\n") }
   for recall in unmatched { sheet.add("  {recall.text()}\n") }
   sheet
+}
+
+fn shortfall_text(shortfall: Shortfall) -> Text {
+  "CHECK: is a stock file missing? {shortfall.file_name} counts {shortfall.counted.with_commas()}"
+    + " shipped before it, but the earlier files have {shortfall.found.with_commas()}.\n"
 }
 
 fn in_order(lots: [Lot]) -> List<Lot> { lots.sorted_by(lot => (lot.product[..], lot.code[..])) }

@@ -1,13 +1,14 @@
 // The stock file that records an order as shipped, with a line for each step of its pick sheet.
 import ./notation { agency_text, code_text, stack_text }
-import ./outflow { outflows_in, units_shipped }
+import ./outflow { total_shipped }
 import ./picking { Pick }
 import ./warehouse { Warehouse }
 
+const count_comment = "# Units shipped before this:"
+
 pub fn write(warehouse: Warehouse, picks: [Pick], agency: Str) -> Text {
   // This grows with each order, so one that's repeated doesn't look like a stray copy.
-  shipped = outflows_in(warehouse.history).values().sum(outflow => units_shipped(outflow))
-  var file = "# Units shipped before this: {shipped}\n"
+  var file = "{count_comment} {total_shipped(warehouse.history)}\n"
   to = agency_text(agency)
   for pick in picks {
     container = warehouse.containers[pick.share.container]
@@ -20,4 +21,25 @@ pub fn write(warehouse: Warehouse, picks: [Pick], agency: Str) -> Text {
   }
 
   file
+}
+
+// A file whose first line counts more earlier shipments than were found in the files before it.
+// `counted` is kept as digits, since an edited comment may not fit in an Int.
+pub data Shortfall { file_name: Text, counted: Text, found: Int }
+
+pub fn shortfall_in(file_name: Str, text: Str, found: Int) -> Shortfall? {
+  counted = try count_in(text)
+  if counted.to_int() is some(units) and units <= found { return none }
+  Shortfall { file_name, counted, found }
+}
+
+// The digits of the count on a file's first line. As in other lines, case and spacing don't matter,
+// and it may have commas.
+fn count_in(text: Str) -> Text? {
+  first_line = text.cut('\n').0.words().list().join(" ")
+  (comment, number) = first_line.cut_last(' ')
+  if not comment.equals_no_case_ascii(count_comment) { return none }
+  digits = (try number).replace(",", "")
+  if digits.is_empty() or not digits.bytes.all(byte => byte.is_digit()) { return none }
+  digits[min(digits.skip(0, "0"), digits.size - 1)..]
 }
