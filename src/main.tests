@@ -481,6 +481,27 @@ fn refused_as_copy(name: Str, original: Str) -> CommandResult {
   )
 }
 
+fn refused_as_empty(name: Str) -> CommandResult {
+  refused(
+    2,
+    "picksheet: {name}: this stock file is empty, and `>` may have emptied it."
+      + " If it's meant to record nothing, add a comment to it",
+  )
+}
+
+test "an order's file that `>` has emptied doesn't let its goods be shipped again" with scenarios {
+  with_files(() => {
+    write_file("s", "pallet P1 \{ 10 beans lot A, 10 beans lot B }\n")
+    write_file("monday.txt", "")
+    write_file("o", "10 beans\n")
+    expect run_command("s monday.txt -r empty {each("-o o --ship-to Grace", "-o o", "")}")
+      == refused_as_empty("monday.txt")
+
+    write_file("monday.txt", "# nothing went")
+    expect run_command("s monday.txt -r empty -o o") == run_command("s -r empty -o o")
+  })
+}
+
 test "a stray copy of a file of moves isn't applied again" with scenarios {
   with_files(() => {
     write_file("s", "pallet P1 \{ 20 beans lot A }\nbox M1\n")
