@@ -65,6 +65,12 @@ type FilesByBytes = Map<List<u8>, List<cli.File>>
 
 // Also returns the first sign that a file was left out.
 fn read_warehouse(files: [cli.File], edit files_by_bytes: FilesByBytes) -> (Warehouse, Shortfall?) {
+  // Neither a sheet nor an order is ever based on a stock file that has been emptied.
+  claim if succeeds {
+    every file in files { read_bytes(file) returned _ }
+      and every read_bytes(_) returned bytes { bytes.size > 0 }
+  }
+
   var warehouse = Warehouse(), shipped = 0
   var shortfall: Shortfall? = none
   for file in files {

@@ -552,7 +552,7 @@ table Day   | text: Str                                  | moved: Int {
 
 type Days = List<Day> where it.size <= 6
 
-test "each stock file is applied once, unless one that does something has an earlier one's bytes" (
+test "each stock file is applied once, unless it's empty, or is a copy that does something" (
   days: Days,
 ) with scenarios {
   with_files(() => {
@@ -566,6 +566,11 @@ test "each stock file is applied once, unless one that does something has an ear
 
     ran = run_command("{command} -r recalls")
     for at, day in days {
+      if day is :empty {
+        expect ran == refused_as_empty("day{at}")
+        return
+      }
+
       if day.moved > 0 and days[..at].find(day) is some(first) {
         expect ran == refused_as_copy("day{at}", "day{first}")
         return
