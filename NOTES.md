@@ -23,6 +23,7 @@ None.
 13. No order takes a unit from a reserved container, however deep it lies.
 14. Once everything is released, I get the same picks as if nothing had been reserved.
 15. If a saved order counts more earlier shipments than my files have, the recall sheet tells me.
+16. An empty stock file never passes for a record.
 
 ## Other rules
 - A lot is a product and a code. The same code on another product is another lot.

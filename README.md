@@ -37,7 +37,7 @@ unit. Pickers then follow a container's steps from the top. They skip any `open`
 |-|-|
 | 0 | The sheets were printed, or with `--ship-to` the stock file. |
 | 1 | A file is malformed or contradicts itself. No sheet is printed. |
-| 2 | The command line is wrong, a file can't be read, or a stock file is a copy. No sheet is printed. |
+| 2 | The command line is wrong, a file can't be read, or a stock file is empty or a copy. No sheet is printed. |
 | 3 | The sheets couldn't be written in full. |
 | 4 | The sheets were printed, but there isn't enough clean, unreserved stock for the order. |
 
@@ -158,6 +158,12 @@ An order that the other stock can't fill is short, as in `SHORT by 4 (6 recalled
 unit that's both counts as recalled. **A reservation doesn't hide goods from a recall:** the recall
 sheet still sends its worker to a reserved container, and pickers are still cautioned about it.
 
+A stock file with no bytes at all is refused. That's what `>` leaves when `--ship-to` fails, or when
+the file after the `>` is also among the stock files. If nothing really happened, put a comment in it.
+Files of recalls and orders may be empty. **The refusal can't bring back what `>` erased,** so restore
+that from a backup. It also misses a file that's cut short or has only a blank line, and an old
+order that's overwritten by a run that doesn't name it.
+
 A stock file with exactly the same bytes as an earlier one is refused as a stray copy, unless it has
 only comments and blank lines. If two days' moves really were the same, add a comment to one file.
 
@@ -202,6 +208,7 @@ Orders:
 
 The command:
 - No sheet is printed after a file couldn't be read, or a mistake was found in one.
+- The stock is worked out only if every stock file that's named was read, and none was empty.
 - Every file of recalls that's named is read, and the picks and both sheets are given all of them.
 - The file for `--ship-to` is written from the picks that were planned in that same run, which may
   not be those on a sheet that was printed earlier.

@@ -75,6 +75,13 @@ fn read_warehouse(files: [cli.File], edit files_by_bytes: FilesByBytes) -> (Ware
   var shortfall: Shortfall? = none
   for file in files {
     bytes = read_bytes(file)
+    if bytes.is_empty() {
+      fail Failure.unreadable(
+        "{file.text()}: this stock file is empty, and `>` may have emptied it."
+          + " If it's meant to record nothing, add a comment to it"
+      )
+    }
+
     text = decoded(file, bytes)
 
     // A file of moves could often be applied twice with no sign that the stock had gone wrong.

@@ -584,8 +584,10 @@ test "each stock file is applied once, unless it's empty, or is a copy that does
 
 test "one file can't be named twice even if it's blank, but recalls may be copies" with scenarios {
   with_files(() => {
-    expect run_command("pallets empty empty -r recalls")
-      == refused(2, "picksheet: empty: this file is named twice")
+    write_file("blank", "\n")
+    expect run_command("pallets blank blank -r recalls")
+      == refused(2, "picksheet: blank: this file is named twice")
+    expect run_command("pallets empty empty -r recalls") == refused_as_empty("empty")
     write_file("again", "beans lot B\nlot Z")
     expect run_command("pallets -r recalls -r again") == run_command("pallets -r recalls")
   })
@@ -1539,7 +1541,9 @@ test "a damaged file gives sheets or a located mistake, and never a crash" (
     write_file("stock", stock)
     write_file("order", "1000 beans")
     ran = run_command("stock -r recalls -o order")
-    if ran.exit_code == 1 {
+    if stock.is_empty() {
+      expect ran == refused_as_empty("stock")
+    } else if ran.exit_code == 1 {
       expect ran.stdout == "" and ran.stderr.starts_with("stock:") and ran.stderr.ends_with("^\n")
     } else {
       expect ran.exit_code == if ran.stdout.contains("SHORT") { 4 } else { 0 }

@@ -35,6 +35,12 @@ echo '1 beans' > order
 expect_exit 2 "$PROGRAM" stock --recalls recalls --order order --ship-to "$(printf 'Jos\351')"
 expect_text err '--ship-to needs a name'
 
+# The shell empties the file before the program can read it.
+"$PROGRAM" stock --recalls /dev/null --order order --ship-to Hope > saved
+expect_exit 2 sh -c '"$PROGRAM" stock saved --recalls /dev/null --order order --ship-to Grace > saved'
+expect_text err 'saved: this stock file is empty'
+test ! -s saved
+
 # Sheets that were cut off mustn't pass for whole ones.
 if [ -c /dev/full ]; then
   expect_exit 3 sh -c '"$PROGRAM" stock --recalls recalls > /dev/full'
