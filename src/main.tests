@@ -409,6 +409,19 @@ test "a mistake in a later file of recalls isn't passed over" with scenarios {
   })
 }
 
+test "a bullet isn't taken for the product of a recall" with scenarios {
+  line = each("- lot A", "* lot A", "• lot A", "1. lot A", "-beans lot A", "- beans lot A")
+  advice = "remove the bullet, or put the name in quotes if it's a product"
+  with_files(() => {
+    write_file("s", "pallet P1 \{ 10 beans lot A, 10 beans lot B }\n")
+    write_file("o", "10 beans\n")
+    write_file("r", "corn lot C\n{line}\n")
+    expect run_command("s -r r -o o") == refused(1, "r:2:1: {advice}\n  {line}\n  ^")
+    write_file("r", "{line}\n")
+    expect run_command("s -r r -o o --ship-to Hope") == refused(1, "r:1:1: {advice}\n  {line}\n  ^")
+  })
+}
+
 test "a lot code isn't cut short at a `#`, in a stock file or in a recall" with scenarios {
   advice = "put a name with `#` in quotes, or a space on each side of a comment's `#`"
   with_files(() => {
