@@ -170,6 +170,10 @@ only comments and blank lines. If two days' moves really were the same, add a co
 **An order** has a line for each product, counted in single units, such as `100 beans`.
 
 **Recalls** have a line for each lot: `beans lot B-101`, or `lot B-101` for that code of any product.
+So that a pasted bullet such as `-` or `1.` is refused, a product here needs quotes unless it begins
+with a letter or digit and has a letter in it, of any alphabet. `7up` and `"409"` are fine. **A bullet
+that looks like a name still passes for one,** as in `o lot A`, `a) lot A` or `1.beans lot A`. That lot
+then gets only a CHECK. A line that's bulleted with `#` is a comment.
 
 ## What's proved
 These hold for any stock, order and recalls, within the limits that follow the lists.
@@ -224,8 +228,8 @@ The limits:
 - The proofs are about runs that finish, and don't rule out a crash.
 
 ## What's only tested
-- Reading the files, doing what each line says, finding their mistakes and stray copies, and the
-  messages and exit codes.
+- Reading the files, doing what each line says, finding their mistakes, bullets and stray copies, and
+  the messages and exit codes.
 - Which container stands in which, and when a line that takes or opens sealed packages is refused.
 - That a line that names a container that has left is refused.
 - When a `reserve` or `release` is refused, and that no other line changes which labels have a

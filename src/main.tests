@@ -410,7 +410,8 @@ test "a mistake in a later file of recalls isn't passed over" with scenarios {
 }
 
 test "a bullet isn't taken for the product of a recall" with scenarios {
-  line = each("- lot A", "* lot A", "• lot A", "1. lot A", "-beans lot A", "- beans lot A")
+  line =
+    each("- lot A", "* lot A", "• lot A", "1. lot A", "-beans lot A", "- beans lot A", "=> lot A")
   advice = "remove the bullet, or put the name in quotes if it's a product"
   with_files(() => {
     write_file("s", "pallet P1 \{ 10 beans lot A, 10 beans lot B }\n")

@@ -1,8 +1,9 @@
 // The recalled lots, and where their units are.
+import unicode
 import ./goods { Goods, Lot, units_in }
 import ./notation { read_lot_code, read_product }
 import ./stock { Holding, Stock, held_at }
-import ./syntax { Reader }
+import ./syntax { Reader, Token, mistake }
 
 // With no product, it recalls every product's lot of that code.
 pub data Recall { product: Text?, code: Text }
@@ -41,12 +42,24 @@ pub fn Recalls.reach(self, goods: Goods) -> Bool {
 pub fn parse(text: Str) -> Recalls {
   var reader = Reader(text), listed = Set<Recall>()
   while reader.find_line() {
+    if could_be_bullet(reader.next) {
+      fail mistake(reader.next.at, "remove the bullet, or put the name in quotes if it's a product")
+    }
+
     product: Text? = if reader.next.is_word("lot") { none } else { read_product(edit reader) }
     _ = listed.add(Recall { product, code: read_lot_code(edit reader) })
     reader.need_line_end()
   }
 
   Recalls { listed }
+}
+
+// If a pasted `-` or `1.` were read as a product, the lot after it wouldn't be recalled.
+fn could_be_bullet(token: Token) -> Bool {
+  if token.form is :quoted { return false }
+  chars = token.text.char_list()
+  starts_like_name = unicode.is_letter(chars[0]) or unicode.is_digit(chars[0])
+  not (starts_like_name and chars.any(c => unicode.is_letter(c)))
 }
 
 pub fn locate(stock: Stock, recalls: Recalls) -> List<Holding> {
