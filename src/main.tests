@@ -348,6 +348,55 @@ test "another product's recall doesn't hide the one that a lot most resembles" w
   })
 }
 
+test "both sheets flag a lot whose code has several slips" with scenarios {
+  stock = """
+    pallet P1 \{
+      2 beans lot B-O7, 2 beans lot C-7, 2 beans lot 24-O1-05, 2 beans lot D-0I0
+      2 beans lot E-1-01, 2 beans lot L07, 2 beans lot B-70, 2 beans lot D-100
+    }
+    """
+
+  sheets = """
+    PICK SHEET
+
+    From pallet P1
+      [ ] 1 beans lot B-O7
+            CHECK first: this resembles beans lot B-7, which is recalled
+            pull 1 loose
+
+    Product  Ordered  Picked
+    beans          1       1
+
+
+    RECALL SHEET
+
+    CHECK: these count as clean, but resemble recalled lots:
+      [ ] beans lot B-O7 at pallet P1 (like beans lot B-7)
+      [ ] beans lot C-7 at pallet P1 (like beans lot C-OO7)
+      [ ] beans lot 24-O1-05 at pallet P1 (like beans lot 24-1-5)
+      [ ] beans lot D-0I0 at pallet P1 (like beans lot D-10)
+      [ ] beans lot E-1-01 at pallet P1 (like beans lot E-0101)
+      [ ] beans lot L07 at pallet P1 (like beans lot L7)
+
+    Recalled, but not in stock:
+      beans lot B-7
+      beans lot C-OO7
+      beans lot 24-1-5
+      beans lot D-10
+      beans lot E-0101
+      beans lot L7
+
+    """
+
+  codes = ["B-7", "C-OO7", "24-1-5", "D-10", "E-0101", "L7"]
+  with_files(() => {
+    write_file("s", stock)
+    write_file("r", codes.map(code => "beans lot {code}\n").join(""))
+    write_file("o", "1 beans\n")
+    expect run_command("s -r r -o o") == CommandResult { stdout: sheets }
+  })
+}
+
 test "both sheets say where a container stands, all the way out" with scenarios {
   with_files(() => {
     write_file("stock", "pallet P \{ crate C \{ box M \{ 1 beans lot A, 1 corn lot A } } }")

@@ -116,3 +116,40 @@ test "a code is flagged wherever it's punctuated, even if that puts a zero first
   expect resembles("beans lot {code}", punctuated)
   expect resembles("beans {punctuated}", "lot {code}")
 }
+
+test "slips that are flagged alone are flagged together, whichever code is recalled" {
+  (one, other) = each(
+    ("B-O7", "B-7"),
+    ("B-7", "B-OO7"),
+    ("24-O1-05", "24-1-5"),
+    ("B-0I0", "B-10"),
+    ("B-1-01", "B-0101"),
+    ("L07", "L7"),
+    ("LO7", "L7"),
+    ("107", "L7"),
+    ("240105", "24-1-5"),
+    ("B-7-00", "B-70"),
+    ("B-7-0-05", "B-70-5"),
+    ("B-1-01", "B-010-1"),
+  )
+
+  expect resembles("beans lot {one}", "beans lot {other}")
+  expect resembles("beans lot {other}", "beans lot {one}")
+}
+
+test "a zero at the end of a number, or inside it, makes another number" {
+  (one, other) = each(
+    ("B-70", "B-7"),
+    ("B-7O", "B-7"),
+    ("B-70", "B-7."),
+    ("B-7O", "B-700"),
+    ("B-70-1", "B-7-1"),
+    ("B-70A", "B-7-A"),
+    ("B-1O1", "B-11"),
+    ("107", "17"),
+    ("24-10-05", "24-1-05"),
+  )
+
+  expect not resembles("beans lot {one}", "beans lot {other}")
+  expect not resembles("beans lot {other}", "beans lot {one}")
+}
