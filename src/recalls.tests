@@ -153,3 +153,113 @@ test "a zero at the end of a number, or inside it, makes another number" {
   expect not resembles("beans lot {one}", "beans lot {other}")
   expect not resembles("beans lot {other}", "beans lot {one}")
 }
+
+// How one part of a code was typed. Each bit of `swaps` stands for one character.
+data Typing { zeros: Zeros, swaps: u8 }
+type Number = Int where 1 <= it <= 1100
+type Letter = b | i | l | o
+type Part = number(Number) | letter(Letter)
+
+// The careful typist leaves it plain where each number begins, and the careless one may not.
+data Typed { part: Part, careful: Typing, careless: Typing, is_run_on: Bool }
+type TypedCode = List<Typed> where 1 <= it.size <= 4
+
+fn typed(part: Part, typing: Typing) -> Text {
+  meant = match part {
+    :number(number) => "{"0".repeat(typing.zeros)}{number}"
+    :letter(letter) => letter.name.upper_ascii()
+  }
+
+  var text = ""
+  for at, c in meant.char_list() {
+    text.push_char(match c {
+      _ if (typing.swaps >> at) % 2 == 0 => c
+      '0' => 'O'
+      '1' => if at % 2 == 0 { 'I' } else { 'L' }
+      'O' => '0'
+      'I' | 'L' => '1'
+      else => c
+    })
+  }
+
+  text
+}
+
+test "two typings of one code are flagged, with any mix of slips" (code: TypedCode) {
+  careful = code.map(each_one => typed(each_one.part, each_one.careful)).join("-")
+  careless = code
+    .map(
+      each_one => typed(each_one.part, each_one.careless)
+        + if each_one.is_run_on { "" } else { " " }
+    )
+    .join("")
+  expect resembles("beans lot {careful}", "corn lot \"{careless}\"")
+  expect resembles("beans lot \"{careless}\"", "corn lot {careful}")
+}
+
+// Every code that has up to four zeros, ones, their lookalikes and dashes in this frame.
+fn codes_between(before: Str, after: Str) -> List<Text> {
+  var middles: List<Text> = [""]
+  for _ in 0..4 {
+    middles = [""] + middles.flat_map(middle => "0O1L-".char_list().map(c => "{middle}{c}"))
+  }
+
+  middles.map(middle => "{before}{middle}{after}")
+}
+
+// For each of the codes, those whose recall would flag it.
+fn likeness(codes: [Text]) -> Map<Text, Set<Text>> {
+  recalls = Recalls { listed: Set.of(codes.map(code => Recall { product: "corn", code })) }
+  flagged = recalls.lookalikes(codes.map(code => Lot { product: "beans", code }))
+  Map.of(flagged.keys(), lot => (lot.code, Set.of(flagged[lot].map(recall => recall.code))))
+}
+
+const frames = [("", ""), ("B", ""), ("7", ""), ("7", "7"), ("7", "B")]
+
+test "typing O for 0, or L for 1, never hides a lookalike, and either code may be the recalled one" {
+  (before, after) = each(frames)
+  like = likeness(codes_between(before, after))
+  for code, similar in like {
+    expect similar.all(other => like[other].has(code))
+    for at, byte in code.bytes {
+      if byte is not ('0' | '1') { continue }
+      mistyped = "{code[..at]}{if byte == '0' { "O" } else { "L" }}{code[at + 1..]}"
+      expect like[mistyped].has_all(similar)
+    }
+  }
+}
+
+// A code as it reads at a glance, with no punctuation and no zeros at its start.
+fn glanced_at(code: Str) -> Text {
+  digits = code.replace("O", "0").replace("L", "1").replace("-", "")
+  digits[digits.skip(0, "0")..]
+}
+
+// A code with each run of digits written as a number, or left out if it's 0.
+fn renumbered(code: Str) -> Text {
+  code.bytes
+    .chunks_by(byte => byte.is_digit())
+    .map(run => run[run.skip(0, "0")..].utf8_lossy())
+    .join("")
+}
+
+test "codes that read the same are flagged, whether their numbers are padded as typed or not at all" {
+  (before, after) = each(frames)
+  codes = codes_between(before, after)
+  like = likeness(codes)
+  is_renumbered = each(false, true)
+  for _, same in codes.group_by(
+    code => glanced_at(if is_renumbered { renumbered(code) } else { code })
+  ) {
+    group = Set.of(same)
+    expect same.all(code => like[code].has_all(group))
+  }
+}
+
+test "the recalls that a code reads the same as are named before those that are padded differently" {
+  lot = Lot { product: "beans", code: "B-07" }
+  expect parse("lot B-7\nlot BO7\nlot B-007\nlot B07")
+      .lookalikes([lot])[lot]
+      .map(recall => recall.code)
+    == ["BO7", "B07", "B-7", "B-007"]
+}
