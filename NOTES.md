@@ -1,7 +1,9 @@
 # Notes
 
 ## Open questions
-None.
+- **Is `24-10-05` like `24-1-05`?** Dropping a padding zero and moving a dash turns one into the
+  other, and slips are to be flagged together. But enough slips also turn `B-70` into `B-7`. We take
+  10 and 1 for different numbers, as we do 70 and 7, and don't flag it.
 
 ## Rules that must always hold
 1. Counts multiply out exactly, however deep the packing goes.
@@ -24,6 +26,7 @@ None.
 14. Once everything is released, I get the same picks as if nothing had been reserved.
 15. If a saved order counts more earlier shipments than my files have, the recall sheet tells me.
 16. An empty stock file never passes for a record.
+17. Typing O for 0 never hides a lookalike.
 
 ## Other rules
 - A lot is a product and a code. The same code on another product is another lot.
@@ -32,9 +35,10 @@ None.
   sort that has lain there longest. An `open` line says otherwise. A wrong guess can misdescribe the
   packaging, and so refuse a later move of a sealed package, but can't change how many units of a
   lot are in a labeled container.
-- A clean lot is flagged if its code matches a recalled code, of any product, apart from
-  punctuation, spaces, zeros that begin a number (B-007 for B-7), O for 0, and I or L for 1. The
-  flag names every recall that it resembles.
+- A lookalike's flag names every recall that it resembles, first those that read the same with their
+  zeros left in.
+- An O, I or L may really be a letter, so zeros after one may be padding. That flags `B-I0` for
+  `B-1`, and `1OO` for `10`.
 - A flagged lot isn't recalled. Both sheets flag it for a person to check, but it's picked like any
   other, with the usual exit code.
 - The CHECK list ends with a line for each flagged lot and each agency that got it. They're sorted

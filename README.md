@@ -175,6 +175,13 @@ with a letter or digit and has a letter in it, of any alphabet. `7up` and `"409"
 that looks like a name still passes for one,** as in `o lot A`, `a) lot A` or `1.beans lot A`. That lot
 then gets only a CHECK. A line that's bulleted with `#` is a comment.
 
+A clean lot gets a CHECK on both sheets if its code matches a recalled one, of any product, apart from
+any mix of punctuation, spaces, zeros that begin a number, O for 0, and I or L for 1. So `B-O7` is
+like `B-7`, and `240105` is like `24-1-5`. **Other slips aren't noticed,** such as S for 5, or a
+character that's missing or out of order. Nor is an extra zero unless one of the codes shows that it
+begins a number: `B-70` isn't like `B-7`, `B-101` isn't like `B-11`, and `24-10-05` isn't like
+`24-1-05`. What `--ship-to` prints has no CHECK.
+
 ## What's proved
 These hold for any stock, order and recalls, within the limits that follow the lists.
 
@@ -222,7 +229,7 @@ The limits:
   line of your files goes into that record, with the right goods, container and agency, is only
   tested. So is turning the answers into the text of a sheet, or of the `--ship-to` file.
 - A lot that's spelled differently from its recall counts as clean, and can be picked. The warning
-  about similar lots is only tested, and misses some (see REVIEWS.md).
+  about similar lots is only tested, and has the limits given above.
 - The recorded packaging is a guess if a volunteer opened a package and no line says which (see
   NOTES.md).
 - The proofs are about runs that finish, and don't rule out a crash.
@@ -237,6 +244,7 @@ The limits:
 - That once everything is released, the picks are the same as if nothing had been reserved.
 - That what `--ship-to` prints is accepted next, and removes just the packages that are pulled.
 - That the recall sheet warns of a saved order that counts more earlier shipments than the files have.
+- Which lots are flagged as like a recalled one, and that typing O for 0 never hides one.
 - Which containers are picked from first, and which packages get opened or pulled whole.
 - That a picker who comes after the recall, and skips the marked steps, still finds everything.
 - The text of both sheets, including the order of the printed steps, their marks, the locations, the

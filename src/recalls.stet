@@ -1,6 +1,7 @@
 // The recalled lots, and where their units are.
 import unicode
 import ./goods { Goods, Lot, units_in }
+import ./lot_codes { are_alike, marks, outline }
 import ./notation { read_lot_code, read_product }
 import ./stock { Holding, Stock, held_at }
 import ./syntax { Reader, Token, mistake }
@@ -86,49 +87,20 @@ pub fn Recalls.unmatched(self, found: [Lot]) -> List<Recall> {
 // Finds the clean lots that a slip of typing may have kept from being recalled, each with every
 // recall that it resembles. Any product counts, since two people may name one product differently.
 pub fn Recalls.lookalikes(self, lots: [Lot]) -> Map<Lot, List<Recall>> {
-  by_outline = @listed.keys().group_by(recall => outline(recall.code))
-  by_unpadded = @listed.keys().group_by(recall => outline(without_padding(recall.code)))
+  by_marks = @listed.keys().group_by(recall => marks(recall.code))
   var lookalikes = Map<Lot, List<Recall>>()
   for lot in lots {
-    if @cover(lot) { continue }
+    if @cover(lot) or lookalikes.has(lot) { continue }
+    candidates = by_marks.get(marks(lot.code)) else continue
+    var similar = candidates.filter(recall => are_alike(recall.code, lot.code))
 
-    // Codes are compared both ways, since B-1-01 may be a slip for B101 or for B-1-1.
-    var similar = Set.of(by_outline.get(outline(lot.code)) else [])
-    similar.extend(by_unpadded.get(outline(without_padding(lot.code))) else [])
-    if not similar.is_empty() { lookalikes[lot] = similar.keys() }
+    // Those that read the same come first.
+    reads_as = outline(lot.code)
+    similar.sort_by_int(recall => Int(outline(recall.code) != reads_as))
+    if not similar.is_empty() { lookalikes[lot] = similar }
   }
 
   lookalikes
-}
-
-// A code without its punctuation and leading zeros, and with the letters that look like digits as
-// those digits.
-fn outline(code: [u8]) -> List<u8> {
-  var kept = List<u8>()
-  for byte in code {
-    read_as = match byte {
-      'O' => '0'
-      'I' | 'L' => '1'
-      else => byte
-    }
-
-    if kept.is_empty() and read_as == '0' { continue }
-    if read_as.is_digit() or read_as.is_letter() { kept.push(read_as) }
-  }
-
-  kept
-}
-
-// A code without the zeros that begin each of its numbers, so B-007 becomes B-7.
-fn without_padding(code: [u8]) -> List<u8> {
-  var kept = List<u8>(), is_in_number = false
-  for byte in code {
-    if byte == '0' and not is_in_number { continue }
-    is_in_number = byte.is_digit()
-    kept.push(byte)
-  }
-
-  kept
 }
 
 pub fn Recall.text(self) -> Text {
