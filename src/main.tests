@@ -450,6 +450,26 @@ test "a mistake in any file means that no sheet is printed" with scenarios {
   })
 }
 
+test "a true line that's refused after a wrong guess says how to mend the guess" with scenarios {
+  stock = "pallet P1 \{ 1 case of 24 beans lot A, 1 pack of 6 beans lot A }\nbox M1\n"
+  move = "move 2 beans lot A from P1 to M1\n"
+  ship = "ship 1 pack of 6 beans lot A from P1 to Hope"
+  with_files(() => {
+    write_file("r", "lot A\n")
+    write_file("s", "{stock}{move}{ship}\n")
+    expect run_command("s -r r") == refused(
+      1,
+      "s:4:6: this needs 1 pack of 6 beans lot A, but by now pallet P1 has 0"
+        + " (it holds 1 case of 24 beans lot A, 4 beans lot A)."
+        + " If a different package was opened earlier, an `open` line at that point will say so"
+        + "\n  {ship}\n       ^",
+    )
+
+    write_file("s", "{stock}open 1 case of 24 beans lot A on P1\n{move}{ship}\n")
+    expect run_command("s -r r").stdout.contains("  [ ] call hope: 6 shipped\n")
+  })
+}
+
 test "a mistake in a later file of recalls isn't passed over" with scenarios {
   with_files(() => {
     write_file("bad", "lot\n")
