@@ -282,6 +282,29 @@ test "a package that was opened for a shipment is no longer sealed" {
       + " (it holds 1 case of 6 beans lot A, 5 beans lot A)"
 }
 
+const open_hint =
+  ". If a different package was opened earlier, an `open` line at that point will say so"
+
+test "every line that lacks sealed packages points to `open`, and none that lacks units does" {
+  held = each("", "5 beans lot A", "1 pack of 6 beans lot A", "1 case of 1 pack of 6 beans lot A")
+  (goods, is_sealed) = each(
+    ("7 beans lot A", false),
+    ("2 packs of 6 beans lot A", true),
+    ("2 cases of 1 pack of 6 beans lot A", true),
+    ("1 bag of \{ 1 beans lot A, 1 corn lot A }", true),
+  )
+
+  line = each(
+    "move {goods} from P to M",
+    "ship {goods} from P to Hope",
+    "discard {goods} from P",
+    "open {goods} on P",
+  )
+
+  refusal = outcome(["pallet P \{ {held} }\nbox M", line])
+  expect refusal.starts_with("f2:1:") and refusal.ends_with(open_hint) == is_sealed
+}
+
 const nested = """
   pallet P1 \{ 1 corn lot A, crate C1 \{ 2 corn lot A, box M1 \{ 4 corn lot A } } }
   box M2 \{ 8 corn lot A }
