@@ -127,7 +127,9 @@ They also say what volunteers did:
 | `put M2 on P1` | Puts one labeled container `in` or `on` another. |
 | `take M2 from P1` | Leaves it standing by itself. |
 
-To move goods from a crate that's on a pallet, name the crate.
+To move goods from a crate that's on a pallet, name the crate. Unless an `open` line says which
+package was opened, the smallest is assumed. If a true line is later refused for too few sealed
+packages, add an `open` line at the point where the other package was opened.
 
 And they say what left, even if it was recalled:
 

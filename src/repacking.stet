@@ -117,7 +117,14 @@ pub fn too_few(
   related = warehouse.stock.contents[place]
     .filter(stack => lots.any(lot => packing.count_in(stack.goods, :unit(lot)) > 0))
     .map(stack => stack_text(stack))
-  problem = "this needs {stack_text(wanted)}, but by now {warehouse.name(place)} has {available}"
-  if related.is_empty() { return mistake(at, problem) }
-  mistake(at, "{problem} (it holds {related.join(", ")})")
+  var problem =
+    "this needs {stack_text(wanted)}, but by now {warehouse.name(place)} has {available}"
+  if not related.is_empty() { problem.add(" (it holds {related.join(", ")})") }
+  if wanted.goods is :package(_, _) {
+    problem.add(
+      ". If a different package was opened earlier, an `open` line at that point will say so"
+    )
+  }
+
+  mistake(at, problem)
 }

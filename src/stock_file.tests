@@ -191,14 +191,17 @@ test "an `open` line says which package the units came from" {
 
 fn after_delivery(lines: Str) -> Text { outcome([delivery, lines]) }
 
+const open_hint =
+  ". If a different package was opened earlier, an `open` line at that point will say so"
+
 test "repacking that contradicts the stock is refused" {
   expect after_delivery("move 4 corn lot A from P1 to M1\nmove 3 corn lot A from P1 to M2")
     == "f2:2:6: this needs 3 corn lot A, but by now pallet P1 has 2 (it holds 2 corn lot A)"
   expect after_delivery("move 1 case of 24 beans lot A from P1 to M1")
     == "f2:1:6: this needs 1 case of 24 beans lot A, but by now pallet P1 has 0"
-      + " (it holds 10 cases of 4 packs of 6 beans lot A)"
+      + " (it holds 10 cases of 4 packs of 6 beans lot A){open_hint}"
   expect after_delivery("open 1 pack of 6 beans lot A in M1")
-    == "f2:1:6: this needs 1 pack of 6 beans lot A, but by now box M1 has 0"
+    == "f2:1:6: this needs 1 pack of 6 beans lot A, but by now box M1 has 0{open_hint}"
   expect after_delivery("open 1 corn lot A in P1") == "f2:1:6: only a package can be opened"
   expect after_delivery("move all from P1 to p1")
     == "f2:1:21: this moves goods from pallet P1 to itself"
@@ -279,11 +282,8 @@ test "a package that was opened for a shipment is no longer sealed" {
 
   expect outcome([text])
     == "f1:3:9: this needs 2 cases of 6 beans lot A, but by now pallet P1 has 1"
-      + " (it holds 1 case of 6 beans lot A, 5 beans lot A)"
+      + " (it holds 1 case of 6 beans lot A, 5 beans lot A){open_hint}"
 }
-
-const open_hint =
-  ". If a different package was opened earlier, an `open` line at that point will say so"
 
 test "every line that lacks sealed packages points to `open`, and none that lacks units does" {
   held = each("", "5 beans lot A", "1 pack of 6 beans lot A", "1 case of 1 pack of 6 beans lot A")
