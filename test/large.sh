@@ -34,6 +34,27 @@ test "$(grep -c 'call agency[0-9]*: 7 shipped' out)" = 20000
 grep -qx '  Arrived 200,000 = 60,000 here + 140,000 shipped + 0 discarded' out
 grep -qx '  Arrived 960 = 0 here + 960 shipped + 0 discarded' out
 
+# Ten years of daily orders, with the second left out.
+awk 'BEGIN {
+  for (i = 0; i < 3650; i++) {
+    file = sprintf("day%04d", i)
+    print "# Units shipped before this: " 900 * i > file
+    print "ship 900 beans lot L" i " from P" i " to Hope" > file
+    close(file)
+  }
+}'
+"$PROGRAM" many day[0-9]* --recalls recalls > out
+test "$(grep -c CHECK out)" = 0
+rm day0001
+"$PROGRAM" many day[0-9]* --recalls recalls > out
+test "$(grep CHECK out)" = \
+  'CHECK: is a stock file missing? day0002 counts 1,800 shipped before it, but the earlier files have 900.'
+
+# Every lot is recalled under a mistyped code.
+awk 'BEGIN { for (i = 0; i < 20000; i++) print "beans lot L-O" i }' > mistyped
+"$PROGRAM" many --recalls mistyped > out
+test "$(grep -c 'beans lot L\([0-9]*\) at pallet P\1 (like beans lot L-O\1)$' out)" = 20000
+
 # One lot that's reboxed 100,000 times.
 awk 'BEGIN {
   print "box B0 { 5 cases of 6 beans lot BAD }"
@@ -85,3 +106,7 @@ grep -qF 'pull 1317624576693539400 loose' out
 echo 'beans lot A' > recalls
 "$PROGRAM" deep shipped --recalls recalls > out
 grep -qF '= 1 here + 9,223,372,036,854,775,806 shipped + 0 discarded' out
+
+"$PROGRAM" deep shipped --recalls recalls --order /dev/null --ship-to Hope > next
+"$PROGRAM" deep next --recalls recalls > out
+grep -qF 'next counts 9,223,372,036,854,775,806 shipped before it' out
