@@ -5,63 +5,53 @@ import ./model { Amount, Event, History, Model, Place, Promise, Repacking }
 import ./model_items { Batch }
 import ./model_recalls { Notice, is_recalled, recall_sheet_for, unpadded }
 import ./model_worker { follow_pick_sheet, ship_by_pick_sheet }
+import ./samples { two_boxes, two_pallets }
 
-const pallets = """
-  pallet P1 \{
-    10 cases of 4 packs of 6 beans lot A
-    2 cases of \{ 3 beans lot B, 3 corn lot A }
+// Runs the command on a new machine that has just these files.
+pub fn run_with_files(arguments: Str, files: [(Str, [u8])]) -> CommandResult {
+  var ran = CommandResult {}
+  scenarios.run(main, autostart: false, files: files, () => { ran = run_command(arguments) })
+  ran
+}
+
+// Runs the command on files that are called stock, recalls and order. `later` has the name and the
+// text of each further stock file.
+pub fn run_on(
+  stock: [u8],
+  later: [(Text, Text)] = [],
+  recalls: [u8] = [],
+  order: Str? = none,
+  ship_to: Str? = none,
+) -> CommandResult {
+  var arguments: List<Text> = ["stock"]
+  var files: List<(Str, [u8])> = [("stock", stock), ("recalls", recalls)]
+  for (name, text) in later {
+    arguments.push(name)
+    files.push((name, text))
   }
-  pallet P2 \{ 2 cases of 12 beans lot C }
-  """
 
-const moves = """
-  box M1
-  box M2
-  move 1 case of \{ 3 beans lot B, 3 corn lot A } from P1 to M1
-  move 1 pack of 6 beans lot A from P1 to M1
-  move 1 beans lot B from M1 to M2
-  put M2 on P2
-  """
+  arguments.extend(["-r", "recalls"])
+  if order is some(text) {
+    arguments.extend(["-o", "order"])
+    files.push(("order", text))
+  }
+
+  if ship_to is some(agency) { arguments.push("--ship-to={agency}") }
+  run_with_files(shlex.join(arguments), files)
+}
 
 fn with_files(scene: fn()) {
   scenarios.run(
     main,
     autostart: false,
     files: [
-      ("pallets", pallets),
-      ("moves", moves),
+      ("pallets", two_pallets),
+      ("moves", two_boxes),
       ("recalls", "beans lot B\nlot Z"),
       ("empty", ""),
     ],
     scene,
   )
-}
-
-test "the recall sheet says where a lot is, how it's packed and how it got there" with scenarios {
-  sheet = """
-    RECALL SHEET
-
-    beans lot B: set aside 6 units
-      [ ] 3 from pallet P1
-            3 in 1 case of \{ 3 beans lot B, 3 corn lot A }
-      [ ] 2 from box M1
-            2 loose
-      [ ] 1 from box M2, on pallet P2
-            1 loose
-      Trail:
-        pallets:3  6  arrived with pallet P1
-        moves:3    3  moved from pallet P1 to box M1
-        moves:5    1  moved from box M1 to box M2
-
-    Recalled, but not in stock:
-      lot Z of any product
-
-    """
-
-  with_files(() => {
-    expect run_command("pallets moves -r recalls") == CommandResult { stdout: sheet }
-    expect run_command("pallets -r empty").stdout == "RECALL SHEET\n\nNo lots are recalled.\n"
-  })
 }
 
 test "the pick sheet comes first, and a short order has its own exit code" with scenarios {
@@ -397,18 +387,6 @@ test "both sheets flag a lot whose code has several slips" with scenarios {
   })
 }
 
-test "both sheets say where a container stands, all the way out" with scenarios {
-  with_files(() => {
-    write_file("stock", "pallet P \{ crate C \{ box M \{ 1 beans lot A, 1 corn lot A } } }")
-    write_file("recalls", "beans lot A")
-    write_file("order", "1 corn")
-    sheets = run_command("stock -r recalls -o order").stdout
-    expect sheets.contains("\nFrom box M, in crate C, on pallet P\n")
-    expect sheets.contains("[ ] 1 from box M, in crate C, on pallet P\n")
-    expect sheets.contains("[ ] corn lot A at box M, in crate C, on pallet P (like beans lot A)\n")
-  })
-}
-
 test "every file of recalls counts" with scenarios {
   with_files(() => {
     expect run_command(each("pallets -r recalls -r empty", "pallets -r empty -r recalls"))
@@ -702,146 +680,6 @@ test "a reader that goes away ends the tool with 141" with scenarios {
     process = start_command("pallets -r recalls")
     process.close_output()
     expect process.wait_for_exit(1m) == 141
-  })
-}
-
-test "the recall sheet says whom to call, and accounts for all that arrived" with scenarios {
-  stock = """
-    pallet P1 \{ 60 cases of 4 packs of 6 beans lot A, 5 beans lot B }
-    ship 30 beans lot A from P1 to "Zion Pantry"
-    discard 2 packs of 6 beans lot A from P1
-    ship 45 cases of 4 packs of 6 beans lot A from P1 to Hope
-    SHIP 1 beans lot A from P1 to "ZION PANTRY"
-    ship 2 beans lot B from P1 to Hope
-    """
-
-  sheets = """
-    PICK SHEET
-    Carry out the recall sheet first.
-
-    From pallet P1
-      CAUTION: don't pick beans lot A, which is recalled
-      [ ] 3 beans lot B
-            pull 3 loose
-
-    Product  Ordered  Picked
-    beans          5       3  SHORT by 2 (317 recalled)
-
-
-    RECALL SHEET
-
-    beans lot A: set aside 317 units
-      [ ] 317 from pallet P1
-            312 in 13 cases of 4 packs of 6 beans lot A
-            5 loose
-      [ ] call "zion pantry": 31 shipped
-      [ ] call hope: 1,080 shipped
-      Arrived 1,440 = 317 here + 1,111 shipped + 12 discarded
-      Trail:
-        s:1  1,440  arrived with pallet P1
-        s:2     30  shipped from pallet P1 to "zion pantry"
-        s:3     12  discarded from pallet P1
-        s:4  1,080  shipped from pallet P1 to hope
-        s:5      1  shipped from pallet P1 to "zion pantry"
-
-    """
-
-  with_files(() => {
-    write_file("s", stock)
-    write_file("r", "beans lot A\n")
-    write_file("o", "5 beans\n")
-    expect run_command("s -r r -o o") == CommandResult { exit_code: 4, stdout: sheets }
-  })
-}
-
-test "a lot that has wholly left is traced through the containers that it left in" with scenarios {
-  stock = """
-    pallet P1 \{ 10 beans lot A, 4 beans lot B, 3 rice lot A }
-    bag 7
-    box M1
-    box M2
-    move 3 rice lot A from P1 to M2
-    move 6 beans lot A from P1 to M1
-    move 4 beans lot A from P1 to 7
-    put 7 in M1
-    put M1 on P1
-    discard box M2
-    ship box M1 to Hope
-    """
-
-  sheets = """
-    PICK SHEET
-
-    From pallet P1
-      [ ] 4 beans lot B
-            pull 4 loose
-
-    Product  Ordered  Picked
-    beans          6       4  SHORT by 2 (no more in stock)
-
-
-    RECALL SHEET
-
-    beans lot A: none left here
-      [ ] call hope: 10 shipped
-      Arrived 10 = 0 here + 10 shipped + 0 discarded
-      Trail:
-        s:1   10  arrived with pallet P1
-        s:6    6  moved from pallet P1 to box M1
-        s:7    4  moved from pallet P1 to bag 7
-        s:11   4  shipped from bag 7 to hope
-        s:11   6  shipped from box M1 to hope
-
-    rice lot A: none left here
-      Arrived 3 = 0 here + 0 shipped + 3 discarded
-      Trail:
-        s:1   3  arrived with pallet P1
-        s:5   3  moved from pallet P1 to box M2
-        s:10  3  discarded from box M2
-
-    Recalled, but not in stock:
-      corn lot X
-
-    """
-
-  with_files(() => {
-    write_file("s", stock)
-    write_file("r", "lot A\ncorn lot X\n")
-    write_file("o", "6 beans\n")
-    expect run_command("s -r r -o o") == CommandResult { exit_code: 4, stdout: sheets }
-  })
-}
-
-test "lots that have wholly left come last, by product and then code" with scenarios {
-  stock = """
-    box M \{ 1 éclairs lot A, 1 "rice cakes" lot A, 1 rice lot "A 2", 1 rice lot A, 1 oats lot Z }
-    box N \{ 1 tea lot A, 1 corn lot A }
-    discard box M
-    """
-
-  with_files(() => {
-    write_file("s", stock)
-    write_file("r", "lot A\nlot Z\nlot \"A 2\"")
-    expect run_command("s -r r").stdout.lines().filter(line => line.contains(" lot ")) == [
-      "tea lot A: set aside 1 unit",
-      "corn lot A: set aside 1 unit",
-      "oats lot Z: none left here",
-      "rice lot A: none left here",
-      "rice lot \"A 2\": none left here",
-      "\"rice cakes\" lot A: none left here",
-      "éclairs lot A: none left here",
-    ]
-  })
-}
-
-test "every count of what has left has commas" with scenarios {
-  with_files(() => {
-    write_file("s", "box M \{ 6000 beans lot B }\ndiscard 3000 beans lot B from M")
-    write_file("mon", "ship 2000 beans lot B from M to \"Bags\"")
-    expect run_command("s mon -r recalls").stdout.contains(
-      "  [ ] call \"bags\": 2,000 shipped\n"
-        + "  Arrived 6,000 = 1,000 here + 2,000 shipped + 3,000 discarded\n"
-    )
   })
 }
 
@@ -1617,7 +1455,7 @@ test "a damaged file gives sheets or a located mistake, and never a crash" (
   new_byte: u8?,
 ) with scenarios {
   more = "open 1 case of 12 beans lot C in P2 # a note\ntake M2 from P2\nmove all from M1 to \"M2\""
-  var stock = copy "{pallets} = 24\n{moves}\n{more}".bytes
+  var stock = copy "{two_pallets} = 24\n{two_boxes}\n{more}".bytes
   index = Int(position) % stock.size
   if new_byte is some(byte) { stock[index] = byte } else { stock.truncate(index) }
   with_files(() => {

@@ -8,6 +8,24 @@ pub const beans = Lot { product: "beans", code: "A" }
 pub const other_beans = Lot { product: "beans", code: "B" }
 pub const corn = Lot { product: "corn", code: "A" }
 
+pub const two_pallets = """
+  pallet P1 \{
+    10 cases of 4 packs of 6 beans lot A
+    2 cases of \{ 3 beans lot B, 3 corn lot A }
+  }
+  pallet P2 \{ 2 cases of 12 beans lot C }
+  """
+
+// This follows `two_pallets`.
+pub const two_boxes = """
+  box M1
+  box M2
+  move 1 case of \{ 3 beans lot B, 3 corn lot A } from P1 to M1
+  move 1 pack of 6 beans lot A from P1 to M1
+  move 1 beans lot B from M1 to M2
+  put M2 on P2
+  """
+
 pub fn loose(count: Count, lot: Lot) -> Stack { Stack { count, goods: :unit(lot) } }
 
 pub fn packs(count: Count, inner: [Stack]) -> Stack {
