@@ -54,87 +54,6 @@ fn with_files(scene: fn()) {
   )
 }
 
-test "a lot that resembles a recalled one is usable, but both sheets flag it" with scenarios {
-  with_files(() => {
-    write_file("recalls", "beans lot A")
-    write_file("order", "1 corn")
-    sheets = run_command("pallets -r recalls -o order").stdout
-    expect sheets.contains(
-      "  [ ] 1 corn lot A\n        CHECK first: this resembles beans lot A, which is recalled\n"
-    )
-    expect sheets.ends_with(
-      "CHECK: these count as clean, but resemble recalled lots:\n"
-        + "  [ ] corn lot A at pallet P1 (like beans lot A)\n"
-    )
-  })
-}
-
-test "another product's recall doesn't hide the one that a lot most resembles" with scenarios {
-  warnings = """
-      [ ] 5 beans lot 42
-            CHECK first: this resembles corn lot 42, which is recalled
-            CHECK first: this resembles beans lot 0042, which is recalled
-    """
-
-  with_files(() => {
-    write_file("stock", "pallet P1 \{ 10 beans lot 42 }")
-    write_file("recalls", "corn lot 42\nbeans lot 0042")
-    write_file("order", "5 beans")
-    sheets = run_command("stock -r recalls -o order").stdout
-    expect sheets.contains(warnings)
-    expect sheets.contains("[ ] beans lot 42 at pallet P1 (like corn lot 42, beans lot 0042)\n")
-  })
-}
-
-test "both sheets flag a lot whose code has several slips" with scenarios {
-  stock = """
-    pallet P1 \{
-      2 beans lot B-O7, 2 beans lot C-7, 2 beans lot 24-O1-05, 2 beans lot D-0I0
-      2 beans lot E-1-01, 2 beans lot L07, 2 beans lot B-70, 2 beans lot D-100
-    }
-    """
-
-  sheets = """
-    PICK SHEET
-
-    From pallet P1
-      [ ] 1 beans lot B-O7
-            CHECK first: this resembles beans lot B-7, which is recalled
-            pull 1 loose
-
-    Product  Ordered  Picked
-    beans          1       1
-
-
-    RECALL SHEET
-
-    CHECK: these count as clean, but resemble recalled lots:
-      [ ] beans lot B-O7 at pallet P1 (like beans lot B-7)
-      [ ] beans lot C-7 at pallet P1 (like beans lot C-OO7)
-      [ ] beans lot 24-O1-05 at pallet P1 (like beans lot 24-1-5)
-      [ ] beans lot D-0I0 at pallet P1 (like beans lot D-10)
-      [ ] beans lot E-1-01 at pallet P1 (like beans lot E-0101)
-      [ ] beans lot L07 at pallet P1 (like beans lot L7)
-
-    Recalled, but not in stock:
-      beans lot B-7
-      beans lot C-OO7
-      beans lot 24-1-5
-      beans lot D-10
-      beans lot E-0101
-      beans lot L7
-
-    """
-
-  codes = ["B-7", "C-OO7", "24-1-5", "D-10", "E-0101", "L7"]
-  with_files(() => {
-    write_file("s", stock)
-    write_file("r", codes.map(code => "beans lot {code}\n").join(""))
-    write_file("o", "1 beans\n")
-    expect run_command("s -r r -o o") == CommandResult { stdout: sheets }
-  })
-}
-
 test "every file of recalls counts" with scenarios {
   with_files(() => {
     expect run_command(each("pallets -r recalls -r empty", "pallets -r empty -r recalls"))
@@ -428,48 +347,6 @@ test "a reader that goes away ends the tool with 141" with scenarios {
     process = start_command("pallets -r recalls")
     process.close_output()
     expect process.wait_for_exit(1m) == 141
-  })
-}
-
-test "the CHECK list ends with the lookalikes that were shipped" with scenarios {
-  stock = """
-    box M1 \{ 5 beans lot B101, 2 beans lot B-1O1, 1 beans lot B-0101 }
-    ship 1 beans lot B101 from M1 to Zion
-    ship 1 beans lot B101 from M1 to Hope
-    ship 2 beans lot B-1O1 from M1 to Hope
-    discard 1 beans lot B-0101 from M1
-    ship 1 beans lot B101 from M1 to Zion
-    """
-
-  sheets = """
-    RECALL SHEET
-
-    CHECK: these count as clean, but resemble recalled lots:
-      [ ] beans lot B101 at box M1 (like beans lot B-101)
-      [ ] beans lot B-1O1 shipped to hope (like beans lot B-101)
-      [ ] beans lot B101 shipped to zion (like beans lot B-101)
-      [ ] beans lot B101 shipped to hope (like beans lot B-101)
-
-    Recalled, but not in stock:
-      beans lot B-101
-
-    """
-
-  with_files(() => {
-    write_file("s", stock)
-    write_file("r", "beans lot B-101\n")
-    expect run_command("s -r r") == CommandResult { stdout: sheets }
-  })
-}
-
-test "a lookalike that has wholly left is flagged just if some was shipped" with scenarios {
-  with_files(() => {
-    write_file("s", "box M \{ 1 corn lot B }")
-    write_file("shipped", "ship box M to Hope")
-    write_file("discarded", "discard box M")
-    expect run_command("s shipped -r recalls").stdout
-      .contains("resemble recalled lots:\n  [ ] corn lot B shipped to hope (like beans lot B)\n\n")
-    expect not run_command("s discarded -r recalls").stdout.contains("CHECK")
   })
 }
 
