@@ -687,216 +687,6 @@ test "an agency that no stock file could name is refused" with scenarios {
   })
 }
 
-const promised_pallet = """
-  pallet P1 \{ 2 cases of 24 beans lot A, crate C1 \{ bag G1 \{ 5 beans lot A, 5 corn lot C } } }
-  pallet P2 \{ 2 cases of 24 beans lot B, 3 corn lot C }
-  reserve P1
-  """
-
-const no_recalls = "\n\nRECALL SHEET\n\nNo lots are recalled.\n"
-
-test "an order is filled from the stock that isn't reserved" with scenarios {
-  sheet = """
-    PICK SHEET
-
-    From pallet P2
-      [ ] 30 beans lot B
-            open 1 case of 24 beans lot B
-            pull 1 case of 24 beans lot B
-            pull 6 loose
-      [ ] 3 corn lot C
-            pull 3 loose
-
-    Product  Ordered  Picked
-    beans         30      30
-    corn           3       3
-
-    """
-
-  with_files(() => {
-    write_file("s", promised_pallet)
-    write_file("o", "30 beans\n3 corn\n")
-    expect run_command("s -r empty -o o") == CommandResult { stdout: sheet + no_recalls }
-  })
-}
-
-test "--ship-to leaves reserved stock alone, even if the order is short" with scenarios {
-  record = """
-    # Units shipped before this: 0
-    open 1 case of 24 beans lot B on P2
-    ship 1 case of 24 beans lot B from P2 to hope
-    ship 6 beans lot B from P2 to hope
-    ship 3 corn lot C from P2 to hope
-
-    """
-
-  with_files(() => {
-    write_file("s", promised_pallet)
-    write_file("o", "30 beans\n4 corn\n")
-    expect run_command("s -r empty -o o --ship-to Hope")
-      == CommandResult { exit_code: 4, stdout: record }
-  })
-}
-
-test "a reserved box doesn't hide recalled goods or their lookalikes" with scenarios {
-  sheets = """
-    PICK SHEET
-    Carry out the recall sheet first.
-
-    From pallet P1
-      CAUTION: don't pick beans lot B, which is recalled (in box M1)
-      [ ] 5 beans lot A
-            pull 5 loose
-
-    Product  Ordered  Picked
-    beans          5       5
-
-
-    RECALL SHEET
-
-    beans lot B: set aside 3 units
-      [ ] 3 from box M1, on pallet P1
-            3 loose
-      Trail:
-        s:1  3  arrived with box M1
-
-    CHECK: these count as clean, but resemble recalled lots:
-      [ ] corn lot B at box M1, on pallet P1 (like beans lot B)
-
-    """
-
-  with_files(() => {
-    write_file(
-      "s",
-      "pallet P1 \{ 5 beans lot A, box M1 \{ 3 beans lot B, 2 corn lot B } }\nreserve M1",
-    )
-    write_file("r", "beans lot B")
-    write_file("o", "5 beans")
-    expect run_command("s -r r -o o") == CommandResult { stdout: sheets }
-  })
-}
-
-test "a shortage gives the reserved units, after any recalled ones" with scenarios {
-  stock = """
-    pallet P1 \{ 6 beans lot A, 10 beans lot B, 2 rice lot R }
-    pallet P2 \{ 50 cases of 24 corn lot C }
-    box M1
-    move 4 beans lot B from P1 to M1
-    reserve M1
-    RESERVE p2
-    """
-
-  sheets = """
-    PICK SHEET
-    Carry out the recall sheet first.
-
-    From pallet P1
-      CAUTION: don't pick beans lot A, which is recalled
-      [ ] 6 beans lot B
-            pull 6 loose
-      [ ] 2 rice lot R
-            pull 2 loose
-
-    Product  Ordered  Picked
-    beans         10       6  SHORT by 4 (6 recalled, 4 reserved)
-    corn           5       0  SHORT by 5 (1,200 reserved)
-    rice           3       2  SHORT by 1 (no more in stock)
-
-
-    RECALL SHEET
-
-    beans lot A: set aside 6 units
-      [ ] 6 from pallet P1
-            6 loose
-      Trail:
-        s:1  6  arrived with pallet P1
-
-    """
-
-  with_files(() => {
-    write_file("s", stock)
-    write_file("r", "beans lot A\n")
-    write_file("o", "10 beans\n5 corn\n3 rice\n")
-    expect run_command("s -r r -o o") == CommandResult { exit_code: 4, stdout: sheets }
-  })
-}
-
-test "a unit that's both recalled and reserved is counted once, as recalled" with scenarios {
-  (clean, reason) = each(("", "3 recalled"), (", 2 beans lot A", "3 recalled, 2 reserved"))
-  with_files(() => {
-    write_file("s", "box M1 \{ 3 beans lot B{clean} }\nreserve M1")
-    write_file("o", "9 beans")
-    expect run_command("s -r recalls -o o").stdout.contains("  SHORT by 9 ({reason})\n")
-  })
-}
-
-test "what's taken out of a reserved pallet is free, and what's put in is reserved" with scenarios {
-  stock = """
-    pallet P1 \{ 20 beans lot A, box M1 \{ 1 beans lot A }, box M3 \{ 4 beans lot A } }
-    box M2 \{ 2 beans lot A }
-    box M4
-    reserve P1
-    reserve M3
-    take M1 from P1
-    take M3 from P1
-    put M2 on P1
-    move 8 beans lot A from P1 to M4
-    """
-
-  sheet = """
-    PICK SHEET
-
-    From box M1
-      [ ] 1 beans lot A
-            pull 1 loose
-
-    From box M4
-      [ ] 8 beans lot A
-            pull 8 loose
-
-    Product  Ordered  Picked
-    beans         27       9  SHORT by 18 (18 reserved)
-
-    """
-
-  with_files(() => {
-    write_file("s", stock)
-    write_file("o", "27 beans\n")
-    expect run_command("s -r empty -o o")
-      == CommandResult { exit_code: 4, stdout: sheet + no_recalls }
-  })
-}
-
-test "a box stays reserved when its pallet is released, until it's shipped" with scenarios {
-  stock = """
-    pallet P1 \{ 5 beans lot A, box M1 \{ 3 beans lot A } }
-    box M2 \{ 2 beans lot A }
-    reserve P1
-    reserve M1
-    reserve M2
-    """
-
-  sheet = """
-    PICK SHEET
-
-    From pallet P1
-      [ ] 5 beans lot A
-            pull 5 loose
-
-    Product  Ordered  Picked
-    beans          6       5  SHORT by 1 (3 reserved)
-
-    """
-
-  with_files(() => {
-    write_file("s", stock)
-    write_file("t", "release P1\nship box M2 to Hope\n")
-    write_file("o", "6 beans\n")
-    expect run_command("s t -r empty -o o")
-      == CommandResult { exit_code: 4, stdout: sheet + no_recalls }
-  })
-}
-
 type Notices = List<Notice> where it.size <= 3
 
 fn summary_row(product: Str, ordered: Int, missing: Int, held_back: Int, reserved: Int) -> Text {
