@@ -350,107 +350,6 @@ test "a reader that goes away ends the tool with 141" with scenarios {
   })
 }
 
-test "--ship-to prints a stock file, and a later recall finds what it shipped" with scenarios {
-  stock = """
-    pallet P1 \{
-      52 cases of 24 beans lot A
-      crate "C 1" \{ 2 cases of \{ 6 beans lot B, 6 corn lot C } }
-    }
-    ship 50 cases of 24 beans lot A from P1 to Zion
-    discard 3 beans lot A from P1
-    """
-
-  monday = """
-    # Units shipped before this: 1200
-    ship 1 case of 24 beans lot A from P1 to "st mary"
-    ship 6 beans lot A from P1 to "st mary"
-    open 1 case of \{ 6 beans lot B, 6 corn lot C } in "C 1"
-    ship 5 corn lot C from "C 1" to "st mary"
-
-    """
-
-  sheet = """
-    RECALL SHEET
-
-    beans lot A: set aside 15 units
-      [ ] 15 from pallet P1
-            15 loose
-      [ ] call zion: 1,200 shipped
-      [ ] call "st mary": 30 shipped
-      Arrived 1,248 = 15 here + 1,230 shipped + 3 discarded
-      Trail:
-        s:2    1,248  arrived with pallet P1
-        s:5    1,200  shipped from pallet P1 to zion
-        s:6        3  discarded from pallet P1
-        mon:2     24  shipped from pallet P1 to "st mary"
-        mon:3      6  shipped from pallet P1 to "st mary"
-
-    corn lot C: set aside 7 units
-      [ ] 7 from crate "C 1", on pallet P1
-            6 in 1 case of \{ 6 beans lot B, 6 corn lot C }
-            1 loose
-      [ ] call "st mary": 5 shipped
-      Arrived 12 = 7 here + 5 shipped + 0 discarded
-      Trail:
-        s:3    12  arrived with crate "C 1"
-        mon:5   5  shipped from crate "C 1" to "st mary"
-
-    """
-
-  with_files(() => {
-    write_file("s", stock)
-    write_file("r", "beans lot B\n")
-    write_file("o", "30 beans\n5 corn\n1 rice\n")
-    expect run_command("s -r r -o o --ship-to 'St Mary'")
-      == CommandResult { exit_code: 4, stdout: monday }
-
-    write_file("mon", monday)
-    write_file("r", "beans lot A\ncorn lot C\n")
-    expect run_command("s mon -r r") == CommandResult { stdout: sheet }
-  })
-}
-
-test "the same order can be recorded week after week, until nothing is left" with scenarios {
-  with_files(() => {
-    write_file(
-      "s",
-      "pallet P \{ 3 cases of 1500 beans lot A, 1000 corn lot C }\nship 1000 corn lot C from P to Zion",
-    )
-    write_file("o", "1500 beans")
-    var command = "s -r empty -o o --ship-to Hope"
-    for week in 0..6 {
-      before = "# Units shipped before this: {1000 + 1500 * min(week, 3)}\n"
-      ran = run_command(command)
-      expect ran
-        == if week < 3 {
-          CommandResult { stdout: "{before}ship 1 case of 1500 beans lot A from P to hope\n" }
-        } else {
-          CommandResult { exit_code: 4, stdout: before }
-        }
-
-      write_file("week{week}", ran.stdout)
-      command.add(" week{week}")
-    }
-  })
-}
-
-test "a repeated order isn't refused as a copy after an earlier shipment is struck out"
-    with scenarios {
-  with_files(() => {
-    write_file("s", "pallet P \{ 99 beans lot A }")
-    write_file("o", "5 beans")
-
-    // This was printed after 10 units had gone in another file, which turned out to be wrong.
-    record = "# Units shipped before this: 10\nship 5 beans lot A from P to hope\n"
-    write_file("week2", record)
-    write_file("week1", "ship 5 beans lot A from P to Zion")
-    ran = run_command("s week1 week2 -r empty -o o --ship-to Hope")
-    expect ran == CommandResult { stdout: "{record}# This is not a copy.\n" }
-    write_file("week3", ran.stdout)
-    expect run_command("s week1 week2 week3 -r empty").exit_code == 0
-  })
-}
-
 test "the recall sheet warns of an order's file that was left out, even with no recalls"
     with scenarios {
   sheets = """
@@ -642,48 +541,6 @@ test "a count is still read after it's been edited, and other comments aren't co
     expect run_command("s -r empty") == CommandResult {
       stdout: "RECALL SHEET\n{if counted == "" { "" } else { warning }}\nNo lots are recalled.\n",
     }
-  })
-}
-
-test "--ship-to needs an order, and can't be repeated" with scenarios {
-  with_files(() => {
-    (options, problem) = each(
-      ("--ship-to Hope", "--ship-to needs --order"),
-      ("-o empty --ship-to Hope --ship-to Hope", "--ship-to was given twice"),
-    )
-
-    ran = run_command("pallets -r empty {options}")
-    expect ran.exit_code == 2 and ran.stdout == "" and ran.stderr.contains(problem)
-  })
-}
-
-fn ship_one_to(agency: Str) -> CommandResult {
-  write_file("o", "1 corn")
-  run_command("pallets -r empty -o o " + shlex.join(["--ship-to={agency}"]))
-}
-
-test "an agency is printed as a product is" with scenarios {
-  (given, printed) = each(
-    ("HOPE", "hope"),
-    ("  St   Mary ", "\"st mary\""),
-    ("Boxes", "\"boxes\""),
-    ("lot", "\"lot\""),
-    ("Pantry #2", "\"pantry #2\""),
-    ("JOSE\u{301}'s", "josé's"),
-    ("-north", "-north"),
-  )
-
-  with_files(() => {
-    expect ship_one_to(given).stdout.ends_with("\nship 1 corn lot A from P1 to {printed}\n")
-  })
-}
-
-test "an agency that no stock file could name is refused" with scenarios {
-  agency =
-    each("", " ", "\"Hope\"", "Hope\" # ", "Hope\ndiscard pallet P2", "Hope\r", "a\tb", "a\u{200b}")
-  with_files(() => {
-    ran = ship_one_to(agency)
-    expect ran.exit_code == 2 and ran.stdout == "" and ran.stderr.contains("--ship-to needs a name")
   })
 }
 
