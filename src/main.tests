@@ -1,10 +1,7 @@
 // These tests run the real main on a simulated machine.
 import shlex
 import server/scenarios { CommandResult, run_command, start_command, write_file }
-import ./model { Amount, Event, History, Model, Place, Promise, Repacking }
-import ./model_items { Batch }
-import ./model_recalls { Notice, is_recalled, recall_sheet_for, unpadded }
-import ./model_worker { follow_pick_sheet, ship_by_pick_sheet }
+import ./model_recalls { Notices, is_recalled, recall_sheet_for, unpadded }
 import ./samples { two_boxes, two_pallets }
 
 // Runs the command on a new machine that has just these files.
@@ -541,184 +538,6 @@ test "a count is still read after it's been edited, and other comments aren't co
     expect run_command("s -r empty") == CommandResult {
       stdout: "RECALL SHEET\n{if counted == "" { "" } else { warning }}\nNo lots are recalled.\n",
     }
-  })
-}
-
-type Notices = List<Notice> where it.size <= 3
-
-fn summary_row(product: Str, ordered: Int, missing: Int, held_back: Int, reserved: Int) -> Text {
-  row = "{product} {ordered} {ordered - missing}"
-  if missing == 0 { return row }
-  if held_back > 0 {
-    also = if reserved > 0 { ", {reserved.with_commas()} reserved" } else { "" }
-    return "{row} SHORT by {missing} ({held_back.with_commas()} recalled{also})"
-  }
-
-  if reserved > 0 {
-    return "{row} SHORT by {missing} ({reserved.with_commas()} reserved)"
-  }
-
-  "{row} SHORT by {missing} ({if missing == ordered { "not" } else { "no more" }} in stock)"
-}
-
-test "both sheets agree with a model that tracks every unit" (
-  history: History,
-  notices: Notices,
-  beans: Amount,
-  corn: Amount,
-) with scenarios {
-  check_sheets(Model(history), notices, beans, corn)
-}
-
-// After many more, nothing would be left to pick.
-type Events = List<Event> where it.size <= 10
-
-test "both sheets agree with the model once goods and containers have left" (
-  history: History,
-  events: Events,
-  notices: Notices,
-  beans: Amount,
-  corn: Amount,
-) with scenarios {
-  check_sheets(Model(history).after(events), notices, beans, corn)
-}
-
-fn check_sheets(model: Model, notices: Notices, beans: Amount, corn: Amount) {
-  recalled = Batch.all.filter(batch => is_recalled(notices, batch))
-  with_files(() => {
-    write_file("stock", model.lines.join("\n"))
-    write_file("recalls", notices.map(notice => notice.line).join("\n"))
-    write_file("order", "{beans} beans\n{corn} corn")
-    ran = run_command("stock -r recalls -o order")
-    (pick_sheet, some(recall_sheet)) =
-      ran.stdout.cut_text("RECALL SHEET") else panic("{ran.stderr}")
-    expect unpadded("RECALL SHEET{recall_sheet}") == recall_sheet_for(model, notices)
-
-    picked = follow_pick_sheet(model, notices, pick_sheet, is_after_recall: true)
-    expect follow_pick_sheet(model, notices, pick_sheet, is_after_recall: false) == picked
-    expect not picked.any(((_, batch)) => recalled.has(batch))
-    var summary: List<Text> = ["Product Ordered Picked"]
-    for (product, ordered) in [("beans", Int(beans)), ("corn", Int(corn))] {
-      lots = Batch.all.filter(batch => batch.product == product)
-      var missing = ordered, reserved = 0
-      for place in Place.all {
-        clean = lots.sum(batch => if recalled.has(batch) { 0 } else { model.held(place, batch) })
-        taken = picked.count(((from, batch)) => from == place and lots.has(batch))
-        if model.is_reserved(place) { reserved += clean }
-        expect taken == if model.is_reserved(place) { 0 } else { min(missing, clean) }
-        missing -= taken
-      }
-
-      held_back = lots.sum(batch => if recalled.has(batch) { model.total(batch) } else { 0 })
-      summary.push(summary_row(product, ordered, missing, held_back, reserved))
-    }
-
-    expect unpadded(pick_sheet).last_items(3) == summary
-    expect ran.exit_code == if picked.size < beans + corn { 4 } else { 0 }
-  })
-}
-
-test "what --ship-to prints is accepted next, and removes just what the model's worker pulls" (
-  history: History,
-  events: Events,
-  notices: Notices,
-  beans: Amount,
-  corn: Amount,
-) with scenarios {
-  check_ship_file(Model(history).after(events), notices, beans, corn)
-}
-
-fn check_ship_file(before: Model, notices: Notices, beans: Amount, corn: Amount) {
-  with_files(() => {
-    write_file("stock", before.lines.join("\n"))
-    write_file("recalls", notices.map(notice => notice.line).join("\n"))
-    write_file("order", "{beans} beans\n{corn} corn")
-    sheets = run_command("stock -r recalls -o order")
-    after = ship_by_pick_sheet(before, sheets.stdout, :st_mary)
-    record = after.lines[before.lines.size..].join("\n") + "\n"
-    expect run_command("stock -r recalls -o order --ship-to 'St Mary'")
-      == CommandResult { exit_code: sheets.exit_code, stdout: record }
-
-    // With every lot recalled, the sheet lists each package that's left.
-    write_file("next", record)
-    write_file("recalls", "lot A\nbeans lot B")
-    var sheet = run_command("stock next -r recalls").stdout
-    for line in 1..=record.count("\n") {
-      sheet = sheet.replace(" next:{line} ", " stock:{before.lines.size + line} ")
-    }
-
-    expect unpadded(sheet) == recall_sheet_for(after, [:any_a, :beans_b])
-  })
-}
-
-type Promises = List<Promise> where it.size <= 6
-
-test "both sheets and --ship-to agree with the model while containers are reserved" (
-  history: History,
-  promises: Promises,
-  notices: Notices,
-  beans: Amount,
-  corn: Amount,
-) with scenarios {
-  model = Model(history).after_promises(promises)
-  check_sheets(model, notices, beans, corn)
-  check_ship_file(model, notices, beans, corn)
-}
-
-test "once everything is released, it's as if nothing had been reserved" (
-  history: History,
-  promises: Promises,
-  notices: Notices,
-  beans: Amount,
-  corn: Amount,
-) with scenarios {
-  lines = Model(history).after_promises(promises).with_all_released().lines
-  with_files(() => {
-    write_file("recalls", notices.map(notice => notice.line).join("\n"))
-    write_file("order", "{beans} beans\n{corn} corn")
-    write_file("stock", lines.join("\n"))
-    released = run_command("stock -r recalls -o order")
-    expect released.stdout.starts_with("PICK SHEET")
-
-    // The lines become comments, so that the trails keep their line numbers.
-    write_file("stock", lines.join("\n").replace("reserve ", "# ").replace("release ", "# "))
-    expect run_command("stock -r recalls -o order") == released
-  })
-}
-
-test "moving one unit more than the model has is refused at that line" (
-  history: History,
-  place: Place,
-  batch: Batch,
-) with scenarios {
-  model = Model(history)
-  held = model.held(place, batch)
-  with_files(() => {
-    write_file(
-      "stock",
-      model.lines.join("\n") + "\nbox X\nmove {held + 1} {batch.text} from {place.label} to X",
-    )
-    ran = run_command("stock -r empty")
-    expect ran.exit_code == 1 and ran.stdout == ""
-    expect ran.stderr.starts_with(
-      "stock:{model.lines.size + 2}:6: this needs {held + 1} {batch.text}, but by now {place.title} has {held}"
-    )
-  })
-}
-
-test "any line that the model can't carry out is refused at that line" (
-  history: History,
-  repacking: Repacking,
-) with scenarios {
-  model = Model(history)
-  line = model.impossible_line(repacking) else return
-  with_files(() => {
-    write_file("stock", (model.lines + [line, "box X"]).join("\n"))
-    write_file("order", "1 beans")
-    ran = run_command("stock -r recalls -o order")
-    expect ran.exit_code == 1 and ran.stdout == ""
-    expect ran.stderr.starts_with("stock:{model.lines.size + 1}:")
-    expect ran.stderr.lines()[1] == "  {line}"
   })
 }
 

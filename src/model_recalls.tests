@@ -13,6 +13,10 @@ pub table Notice | line: Str       | code: Str | covers: [Batch] {
   misspelled     | "beans lot 0-B" | "B"       | []
 }
 
+pub type Notices = List<Notice> where it.size <= 3
+
+pub fn recalls_file(notices: [Notice]) -> Text { notices.map(notice => notice.line).join("\n") }
+
 pub fn Notice.text(self) -> Text {
   if self is :any_a { "lot A of any product" } else { @line }
 }
