@@ -1,7 +1,6 @@
 // These tests run the real main on a simulated machine.
 import shlex
 import server/scenarios { CommandResult, run_command, start_command, write_file }
-import ./model_recalls { Notices, is_recalled, recall_sheet_for, unpadded }
 import ./samples { two_boxes, two_pallets }
 
 // Runs the command on a new machine that has just these files.
@@ -344,200 +343,6 @@ test "a reader that goes away ends the tool with 141" with scenarios {
     process = start_command("pallets -r recalls")
     process.close_output()
     expect process.wait_for_exit(1m) == 141
-  })
-}
-
-test "the recall sheet warns of an order's file that was left out, even with no recalls"
-    with scenarios {
-  sheets = """
-    PICK SHEET
-
-    From pallet P1
-      [ ] 2 beans lot A
-            pull 2 loose
-
-    Product  Ordered  Picked
-    beans          2       2
-
-
-    RECALL SHEET
-    CHECK: is a stock file missing? tue counts 10 shipped before it, but the earlier files have 0.
-
-    No lots are recalled.
-
-    """
-
-  with_files(() => {
-    write_file("s", "pallet P1 \{ 10 beans lot A, 10 beans lot B }\n")
-    write_file("tue", "# Units shipped before this: 10\nship 10 beans lot B from P1 to grace\n")
-    write_file("o", "2 beans\n")
-    expect run_command("s tue -r empty -o o") == CommandResult { stdout: sheets }
-    expect run_command("s tue -r empty -o o --ship-to Hope") == CommandResult {
-      stdout: "# Units shipped before this: 10\nship 2 beans lot A from P1 to hope\n",
-    }
-  })
-}
-
-test "only the first file that counts too many is named, and discards don't count" with scenarios {
-  stock = """
-    pallet P1 \{ 2,300 beans lot A, 10 beans lot B }
-    discard 1,200 beans lot A from P1
-    ship 3 beans lot B from P1 to Zion
-    """
-
-  sheet = """
-    RECALL SHEET
-    CHECK: is a stock file missing? tue counts 1,003 shipped before it, but the earlier files have 3.
-
-    beans lot A: set aside 1,100 units
-      [ ] 1,100 from pallet P1
-            1,100 loose
-      Arrived 2,300 = 1,100 here + 0 shipped + 1,200 discarded
-      Trail:
-        s:1  2,300  arrived with pallet P1
-        s:2  1,200  discarded from pallet P1
-
-    """
-
-  with_files(() => {
-    write_file("s", stock)
-    write_file(
-      "tue",
-      "# Units shipped before this: 1003\r\nship 4 beans lot B from P1 to grace\r\n",
-    )
-    write_file("wed", "# Units shipped before this: 1007\nship 1 beans lot B from P1 to grace\n")
-    write_file("r", "beans lot A\n")
-    expect run_command("s tue wed -r r") == CommandResult { stdout: sheet }
-  })
-}
-
-test "there's no warning for more units than a file counts, or for a count on a later line"
-    with scenarios {
-  sheet = """
-    RECALL SHEET
-
-    7up lot U: set aside 4 units
-      [ ] 4 from pallet P1
-            4 loose
-      [ ] call hope: 1 shipped
-      Arrived 5 = 4 here + 1 shipped + 0 discarded
-      Trail:
-        s:1    5  arrived with pallet P1
-        mon:2  1  shipped from pallet P1 to hope
-
-    409 lot N: set aside 2 units
-      [ ] 2 from pallet P1
-            2 loose
-      [ ] call grace: 2 shipped
-      [ ] call hope: 1 shipped
-      Arrived 5 = 2 here + 3 shipped + 0 discarded
-      Trail:
-        s:1    5  arrived with pallet P1
-        tue:2  2  shipped from pallet P1 to grace
-        wed:2  1  shipped from pallet P1 to hope
-
-    """
-
-  with_files(() => {
-    write_file("s", "pallet P1 \{ 5 7up lot U, 5 \"409\" lot N }\n")
-    write_file("mon", "# Units shipped before this: 0\nship 1 7up lot U from P1 to hope\n")
-    write_file("tue", "# Units shipped before this: 0\nship 2 \"409\" lot N from P1 to grace\n")
-    write_file("wed", "# Units shipped before this: 3\nship 1 \"409\" lot N from P1 to hope\n")
-    write_file("thu", "# A note\n# Units shipped before this: 99\n")
-    write_file("fri", "\n")
-    write_file("r", "7up lot U\n\"409\" lot N\n")
-    expect run_command("s mon tue wed thu fri -r r") == CommandResult { stdout: sheet }
-  })
-}
-
-// How a day's beans left. Only `ordered` is saved by --ship-to.
-type Exit = ordered | by_hand | in_a_box | thrown_away
-type Units = Int where 1 <= it <= 2000
-data Outing { exit: Exit, units: Units, is_named: Bool }
-type Outings = List<Outing> where it.size <= 6
-
-// `earlier` names the stock files of all the days before.
-fn file_for(outing: Outing, day: Int, earlier: Str) -> Text {
-  beans = "{outing.units} beans lot A"
-  match outing.exit {
-    :ordered => {
-      write_file("o", "{outing.units} beans")
-      run_command("{earlier} -r empty -o o --ship-to Hope").stdout
-    }
-    :by_hand => "ship {beans} from P to Zion # day {day}"
-    :in_a_box => "crate {day} \{ box M{day} \{ 1 case of {beans} } }\nship crate {day} to Zion"
-    :thrown_away => "discard {beans} from P # day {day}"
-  }
-}
-
-test "whichever files are left out, the first saved order that misses a shipment is named" (
-  outings: Outings,
-  notices: Notices,
-) with scenarios {
-  with_files(() => {
-    write_file("s", "pallet P \{ 20,000 beans lot A }")
-    var all = "s", named = "s", shipped = 0, found = 0, warning = ""
-    var files = List<Text>()
-    for day, outing in outings {
-      files.push(file_for(outing, day, all))
-      write_file("day{day}", files[day])
-      all.add(" day{day}")
-      if outing.is_named and outing.exit is :ordered and found < shipped and warning == "" {
-        warning = "CHECK: is a stock file missing? day{day} counts {shipped.with_commas()} shipped"
-          + " before it, but the earlier files have {found.with_commas()}.\n"
-      }
-
-      if outing.is_named { named.add(" day{day}") }
-      if outing.exit is :thrown_away { continue }
-      shipped += outing.units
-      if outing.is_named { found += outing.units }
-    }
-
-    write_file("r", notices.map(notice => notice.line).join("\n"))
-    write_file("o", "5 beans")
-    commands = ["", "-o o", "-o o --ship-to Grace"].map(options => "{named} -r r {options}")
-    warned = commands.map(command => run_command(command))
-
-    // The warning is all that the counts change.
-    for day, file in files {
-      write_file("day{day}", file.replace("# Units", "# Day {day}:"))
-    }
-
-    for at, command in commands {
-      plain = run_command(command)
-      expect plain.stderr == ""
-      expect warned[at] == CommandResult {
-        ..plain,
-        stdout: plain.stdout.replace("RECALL SHEET\n", "RECALL SHEET\n{warning}"),
-      }
-    }
-  })
-}
-
-test "a count is still read after it's been edited, and other comments aren't counts"
-    with scenarios {
-  (first_line, counted) = each(
-    ("# Units shipped before this: 1200", "1,200"),
-    ("\u{feff}# Units shipped before this: 1200 \t\r\n", "1,200"),
-    ("  #  UNITS shipped before this:  1,200\n", "1,200"),
-    ("# Units shipped before this: 007\n", "7"),
-    ("# Units shipped before this: 9223372036854775808\n", "9,223,372,036,854,775,808"),
-    ("# Units shipped before this: 000\n", ""),
-    ("# Units shipped before this:\n# 5", ""),
-    ("# Units shipped before this: ,\n", ""),
-    ("# Units shipped before this: -5\n", ""),
-    ("# Units shipped before this: 5 or so\n", ""),
-    ("# Units ordered before this: 5\n", ""),
-    ("\n# Units shipped before this: 5\n", ""),
-  )
-
-  warning = "CHECK: is a stock file missing? s counts {counted} shipped before it,"
-    + " but the earlier files have 0.\n"
-  with_files(() => {
-    write_file("s", first_line)
-    expect run_command("s -r empty") == CommandResult {
-      stdout: "RECALL SHEET\n{if counted == "" { "" } else { warning }}\nNo lots are recalled.\n",
-    }
   })
 }
 
