@@ -1,6 +1,7 @@
 // These tests run the real main on a simulated machine.
 import shlex
 import server/scenarios { CommandResult, run_command, start_command, write_file }
+import ./command/refused_files { refused_as_empty }
 import ./samples { two_boxes, two_pallets }
 
 // Runs the command on a new machine that has just these files.
@@ -69,7 +70,7 @@ test "an order can be in several files, but a product can't be in two" with scen
   })
 }
 
-fn refused(exit_code: u8, message: Str) -> CommandResult {
+pub fn refused(exit_code: u8, message: Str) -> CommandResult {
   CommandResult { exit_code, stderr: "{message}\n" }
 }
 
@@ -194,126 +195,6 @@ test "counts and totals may have commas, as on the sheets, and a total may be 0"
       "s:1:42: a comma in a number goes between groups of three digits, as in 1,080,"
         + " and one after a number needs a space\n  {line}\n  {" ".repeat(41)}^",
     )
-  })
-}
-
-fn refused_as_copy(name: Str, original: Str) -> CommandResult {
-  refused(
-    2,
-    "picksheet: {name}: this is an exact copy of {original}."
-      + " If both are meant, add a comment to one of them",
-  )
-}
-
-fn refused_as_empty(name: Str) -> CommandResult {
-  refused(
-    2,
-    "picksheet: {name}: this stock file is empty, and `>` may have emptied it."
-      + " If it's meant to record nothing, add a comment to it",
-  )
-}
-
-test "an order's file that `>` has emptied doesn't let its goods be shipped again" with scenarios {
-  with_files(() => {
-    write_file("s", "pallet P1 \{ 10 beans lot A, 10 beans lot B }\n")
-    write_file("monday.txt", "")
-    write_file("o", "10 beans\n")
-    expect run_command("s monday.txt -r empty {each("-o o --ship-to Grace", "-o o", "")}")
-      == refused_as_empty("monday.txt")
-
-    write_file("monday.txt", "# nothing went")
-    expect run_command("s monday.txt -r empty -o o") == run_command("s -r empty -o o")
-  })
-}
-
-test "a stray copy of a file of moves isn't applied again" with scenarios {
-  with_files(() => {
-    write_file("s", "pallet P1 \{ 20 beans lot A }\nbox M1\n")
-    for name in ["moves.txt", "old.txt"] { write_file(name, "move 5 beans lot A from P1 to M1\n") }
-    write_file("r", "beans lot A\n")
-    expect run_command("s moves.txt old.txt -r r") == refused_as_copy("old.txt", "moves.txt")
-  })
-}
-
-test "a comment tells two days' moves apart, and files of only comments may be alike"
-    with scenarios {
-  sheet = """
-    RECALL SHEET
-
-    beans lot A: set aside 20 units
-      [ ] 10 from pallet P1
-            10 loose
-      [ ] 10 from box M1
-            10 loose
-      Trail:
-        s:1    20  arrived with pallet P1
-        mon:1   5  moved from pallet P1 to box M1
-        tue:2   5  moved from pallet P1 to box M1
-
-    """
-
-  with_files(() => {
-    write_file("s", "pallet P1 \{ 20 beans lot A }  # one truck\nbox M1 #\n")
-    write_file("mon", "move 5 beans lot A from P1 to M1\n")
-    write_file("tue", "  #2 shift\nmove 5 beans lot A from P1 to M1\n")
-    for name in ["wed", "thu"] { write_file(name, "# closed\n") }
-    write_file("r", "beans lot A\n")
-    expect run_command("s mon tue wed thu -r r") == CommandResult { stdout: sheet }
-  })
-}
-
-// What a day's file may hold, and how many beans it moves. No two have the same bytes.
-table Day   | text: Str                                  | moved: Int {
-  plain     | "move 1 beans lot A from P to M\n"         | 1
-  unended   | "move 1 beans lot A from P to M"           | 1
-  windows   | "move 1 beans lot A from P to M\r\n"       | 1
-  with_bom  | "\u{feff}move 1 beans lot A from P to M\n" | 1
-  commented | "# late\nmove 1 beans lot A from P to M\n" | 1
-  new_box   | "box N\nmove 2 beans lot A from P to M\n"  | 2
-  empty     | ""                                         | 0
-  closed    | "\u{feff} \t\r\n  #2 shift\n\n# closed"    | 0
-}
-
-type Days = List<Day> where it.size <= 6
-
-test "each stock file is applied once, unless it's empty, or is a copy that does something" (
-  days: Days,
-) with scenarios {
-  with_files(() => {
-    write_file("stock", "pallet P \{ 99 beans lot A }\nbox M \{ 1 beans lot A }")
-    write_file("recalls", "lot A")
-    var command = "stock"
-    for at, day in days {
-      write_file("day{at}", day.text)
-      command.add(" day{at}")
-    }
-
-    ran = run_command("{command} -r recalls")
-    for at, day in days {
-      if day is :empty {
-        expect ran == refused_as_empty("day{at}")
-        return
-      }
-
-      if day.moved > 0 and days[..at].find(day) is some(first) {
-        expect ran == refused_as_copy("day{at}", "day{first}")
-        return
-      }
-    }
-
-    expect ran.exit_code == 0
-    expect ran.stdout.contains("[ ] {1 + days.sum(day => day.moved)} from box M\n")
-  })
-}
-
-test "one file can't be named twice even if it's blank, but recalls may be copies" with scenarios {
-  with_files(() => {
-    write_file("blank", "\n")
-    expect run_command("pallets blank blank -r recalls")
-      == refused(2, "picksheet: blank: this file is named twice")
-    expect run_command("pallets empty empty -r recalls") == refused_as_empty("empty")
-    write_file("again", "beans lot B\nlot Z")
-    expect run_command("pallets -r recalls -r again") == run_command("pallets -r recalls")
   })
 }
 
