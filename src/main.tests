@@ -1,7 +1,10 @@
-// These tests run the real main on a simulated machine.
+// The tests of the command line, and the helpers that run the real main on a simulated machine. The
+// other tests of the whole command are in command/, with a file for each subject.
 import shlex
-import server/scenarios { CommandResult, run_command, start_command, write_file }
+import server/scenarios { CommandResult, run_command, start_command }
 import ./samples { two_boxes, two_pallets }
+
+with scenarios
 
 // Runs the command on a new machine that has just these files.
 pub fn run_with_files(arguments: Str, files: [(Str, [u8])]) -> CommandResult {
@@ -36,57 +39,53 @@ pub fn run_on(
   run_with_files(shlex.join(arguments), files)
 }
 
-fn with_files(scene: fn()) {
-  scenarios.run(
-    main,
-    autostart: false,
-    files: [
-      ("pallets", two_pallets),
-      ("moves", two_boxes),
-      ("recalls", "beans lot B\nlot Z"),
-      ("empty", ""),
-    ],
-    scene,
-  )
-}
-
-test "every file of recalls counts" with scenarios {
-  with_files(() => {
-    expect run_command(each("pallets -r recalls -r empty", "pallets -r empty -r recalls"))
-      == run_command("pallets -r recalls")
-  })
-}
-
-test "an order can be in several files, but a product can't be in two" with scenarios {
-  with_files(() => {
-    write_file("corn", "1 corn")
-    write_file("beans", "2 beans")
-    write_file("both", "1 corn\n2 beans")
-    expect run_command("pallets -r empty -o corn -o beans")
-      == run_command("pallets -r empty -o both")
-    expect run_command("pallets -r empty -o corn -o both")
-      == refused(1, "both:1:3: an earlier line already orders 1 corn\n  1 corn\n    ^")
-  })
-}
-
 pub fn refused(exit_code: u8, message: Str) -> CommandResult {
   CommandResult { exit_code, stderr: "{message}\n" }
 }
 
-test "a wrong command line is refused" with scenarios {
-  with_files(() => {
-    expect run_command("x -r recalls") == refused(2, "picksheet: x: no such file or folder")
-    expect run_command("pallets moves ./moves -r recalls")
-      == refused(2, "picksheet: ./moves: this file is named twice")
-    expect run_command("pallets").exit_code == 2
-    expect run_command("-r recalls").exit_code == 2
-    expect run_command("--help").stdout.contains("usage")
-  })
+test "every file of recalls counts" {
+  files: List<(Str, [u8])> = [
+    ("stock", two_pallets),
+    ("recalls", "beans lot B\nlot Z"),
+    ("empty", ""),
+  ]
+  expect run_with_files(each("stock -r recalls -r empty", "stock -r empty -r recalls"), files)
+    == run_with_files("stock -r recalls", files)
 }
 
-test "a reader that goes away ends the tool with 141" with scenarios {
-  with_files(() => {
-    process = start_command("pallets -r recalls")
+test "an order can be in several files, but a product can't be in two" {
+  files: List<(Str, [u8])> = [
+    ("stock", two_pallets),
+    ("recalls", ""),
+    ("corn", "1 corn"),
+    ("beans", "2 beans"),
+    ("both", "1 corn\n2 beans"),
+  ]
+
+  expect run_with_files("stock -r recalls -o corn -o beans", files)
+    == run_with_files("stock -r recalls -o both", files)
+  expect run_with_files("stock -r recalls -o corn -o both", files)
+    == refused(1, "both:1:3: an earlier line already orders 1 corn\n  1 corn\n    ^")
+}
+
+test "a wrong command line is refused" {
+  files: List<(Str, [u8])> = [
+    ("stock", two_pallets),
+    ("moves", two_boxes),
+    ("recalls", "beans lot B"),
+  ]
+  expect run_with_files("x -r recalls", files) == refused(2, "picksheet: x: no such file or folder")
+  expect run_with_files("stock moves ./moves -r recalls", files)
+    == refused(2, "picksheet: ./moves: this file is named twice")
+  expect run_with_files("stock", files).exit_code == 2
+  expect run_with_files("-r recalls", files).exit_code == 2
+  expect run_with_files("--help", files).stdout.contains("usage")
+}
+
+test "a reader that goes away ends the tool with 141" {
+  files: List<(Str, [u8])> = [("stock", two_pallets), ("recalls", "beans lot B")]
+  scenarios.run(main, autostart: false, files: files, () => {
+    process = start_command("stock -r recalls")
     process.close_output()
     expect process.wait_for_exit(1m) == 141
   })
