@@ -1,26 +1,14 @@
-// Which lot codes could be typings of one another.
+// Which lot codes could be typings of one another. These slips are allowed for, in any mix:
+// - O is typed for 0, or I or L for 1, as in B-1O1 for B-101.
+// - Punctuation or a space is added, dropped or moved, as in B101 for B-101.
+// - A number is padded with zeros, as in B-07 for B-7.
 //
-// No slip adds or drops a letter or digit other than a zero, so those marks have to agree. What's
-// left is to compare the zeros and punctuation in each gap between them.
-
-// A code without its punctuation and leading zeros, and with the letters that look like digits as
-// those digits.
-pub fn outline(code: [u8]) -> List<u8> {
-  var kept = List<u8>()
-  for byte in code {
-    if is_mark(byte) or (is_zero(byte) and not kept.is_empty()) { kept.push(read_as(byte)) }
-  }
-
-  kept
-}
-
-// Codes can only be alike if these are equal.
-pub fn marks(code: [u8]) -> List<u8> {
-  code.filter_map(byte => if is_mark(byte) { read_as(byte) } else { none })
-}
+// No slip adds or drops a letter or digit other than 0 or O, so we call those a code's anchors, and
+// they have to agree. What's left is to compare the zeros and punctuation in the gaps around them.
+// B-070 has the anchors B and 7, and the gaps "", "-0" and "0".
 
 pub fn are_alike(one: [u8], other: [u8]) -> Bool {
-  if marks(one) != marks(other) { return false }
+  if anchors(one) != anchors(other) { return false }
   other_gaps = gaps(other)
   for at, gap in gaps(one) {
     if not gap.matches(other_gaps[at]) { return false }
@@ -29,6 +17,16 @@ pub fn are_alike(one: [u8], other: [u8]) -> Bool {
   true
 }
 
+// Codes can only be alike if these are equal.
+pub fn anchors(code: [u8]) -> List<u8> {
+  code.filter_map(byte => if is_anchor(byte) { read_as(byte) } else { none })
+}
+
+fn is_anchor(byte: u8) -> Bool { (byte.is_digit() or byte.is_letter()) and not is_zero(byte) }
+
+fn is_zero(byte: u8) -> Bool { read_as(byte) == '0' }
+
+// Undoes the slip of typing a letter for the digit that it looks like.
 fn read_as(byte: u8) -> u8 {
   match byte {
     'O' => '0'
@@ -37,59 +35,86 @@ fn read_as(byte: u8) -> u8 {
   }
 }
 
-fn is_zero(byte: u8) -> Bool { read_as(byte) == '0' }
-
-fn is_mark(byte: u8) -> Bool { (byte.is_digit() or byte.is_letter()) and not is_zero(byte) }
-
-// What lies between two marks, or at either end of a code. Of its `zeros`, which include each O,
-// from `fewest` to `most` aren't padding. That depends on whether an O, I or L is really a letter,
-// and on which punctuation was meant.
-type Gap { zeros: Int, fewest: Int, most: Int, is_punctuated: Bool, may_start_number: Bool }
+// The zeros and punctuation between two anchors, or at either end of a code.
+type Gap {
+  text: [u8],
+  follows_digit: Bool,   // An I or L doesn't count, since it may be a letter, as in L07 for L7.
+  precedes_digit: Bool,  // An I or L counts, since it may be a 1, as in 24-I for 2401.
+}
 
 fn gaps(code: [u8]) -> List<Gap> {
   var found = List<Gap>(), start: Size = 0, follows_digit = false
   for at, byte in code {
-    if not is_mark(byte) { continue }
-    found.push(Gap(code[start..at], follows_digit, precedes_digit: read_as(byte).is_digit()))
+    if not is_anchor(byte) { continue }
+    precedes_digit = read_as(byte).is_digit()
+    found.push(Gap { text: code[start..at], follows_digit, precedes_digit })
     start = at + 1
     follows_digit = byte.is_digit()
   }
 
-  found + [Gap(code[start..], follows_digit, precedes_digit: false)]
-}
-
-fn Gap.new(text: [u8], follows_digit: Bool, precedes_digit: Bool) -> Gap {
-  zeros = text.count(byte => is_zero(byte))
-  last_punctuation = text.find_last_where(byte => not is_zero(byte))
-  sure_padding = if last_punctuation is some(at) {
-    text[at..].count(byte => byte == '0')
-  } else {
-    0
-  }
-
-  // The number before the gap goes on at least as far as the first punctuation or O. That O stays
-  // even if it's a letter, but the zeros after it may be padding.
-  number_end = if follows_digit { text.skip(0, "0") } else { 0 }
-  fewest = if follows_digit and text.get(number_end) == 'O' { number_end + 1 } else { number_end }
-  may_end_number = not follows_digit or number_end < text.size
-  Gap {
-    zeros,
-    fewest,
-    most: zeros - sure_padding,
-    is_punctuated: last_punctuation is not none,
-    may_start_number: may_end_number and (precedes_digit or fewest < zeros),
-  }
+  found.push(Gap { text: code[start..], follows_digit, precedes_digit: false })
+  found
 }
 
 fn Gap.matches(self, other: Gap) -> Bool {
-  @zeros == other.zeros
-    or max(@fewest, other.fewest) <= min(@most, other.most)
+  @has_same_zeros(other)
+    or @may_differ_by_padding(other)
     or @runs_together(other)
     or other.runs_together(self)
 }
 
-// Says whether this could be the other gap with a padded number run into what's before it, as in
-// 2401 for 24-1, or 107 for L7.
+// Allows for punctuation that has moved among the zeros, as in 1-005 for 10-05.
+fn Gap.has_same_zeros(self, other: Gap) -> Bool { @zeros() == other.zeros() }
+
+// Allows for padding, as in B-07 for B-7. A zero that isn't padding is significant, and the gaps
+// match if they could have equally many of those.
+fn Gap.may_differ_by_padding(self, other: Gap) -> Bool {
+  max(@fewest_significant(), other.fewest_significant())
+    <= min(@most_significant(), other.most_significant())
+}
+
+// Allows for a number of the other code that's padded here, and also run into the one before it, as
+// in 2401 for 24-1, or 107 for L7. Its padding then looks significant.
 fn Gap.runs_together(self, other: Gap) -> Bool {
-  not @is_punctuated and other.may_start_number and @zeros >= other.fewest
+  @text.all(byte => is_zero(byte))
+    and other.may_start_number()
+    and @zeros() >= other.fewest_significant()
+}
+
+// Each O counts too.
+fn Gap.zeros(self) -> Int { @text.count(byte => is_zero(byte)) }
+
+// The zeros that carry on the number before the gap can't be padding, so neither B-70 nor B-7O is
+// like B-7. They end at any punctuation, or with the first O. That O stays even if it's a letter,
+// but then a padded number may follow it, as in 7O05 for 7O5.
+fn Gap.fewest_significant(self) -> Int {
+  if not @follows_digit { return 0 }
+  digits = @text.skip(0, "0")
+  if @text.get(digits) == 'O' { digits + 1 } else { digits }
+}
+
+// Each 0 after the last punctuation is padding, so B-7-01 isn't like B-70-001. An O there may be a
+// letter, as in 7-O05 for 7O-5.
+fn Gap.most_significant(self) -> Int {
+  last_punctuation = @text.find_last_where(byte => not is_zero(byte)) else return @zeros()
+  @zeros() - @text[last_punctuation..].count(byte => byte == '0')
+}
+
+// A number may start in 24-1, L7 or 7O5, but not between the digits of 17 or 107. It may be all
+// zeros, as in B-7-00, but there's none after the 7 of B-7-A.
+fn Gap.may_start_number(self) -> Bool {
+  is_inside_number = @follows_digit and @text.all(byte => byte == '0')
+  not is_inside_number and (@precedes_digit or @fewest_significant() < @zeros())
+}
+
+// How a code reads at a glance, with no punctuation, no zeros at its very start, and digits for the
+// letters that look like them. B-07 reads as BO7 does, but not as B-7. This only orders the recalls
+// in a CHECK, and has no say in which codes are alike.
+pub fn at_a_glance(code: [u8]) -> List<u8> {
+  var kept = List<u8>()
+  for byte in code {
+    if is_anchor(byte) or (is_zero(byte) and not kept.is_empty()) { kept.push(read_as(byte)) }
+  }
+
+  kept
 }

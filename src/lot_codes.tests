@@ -3,6 +3,43 @@ import ./goods { Lot }
 import ./recalls { Recall, Recalls, parse }
 import ./samples { warehouse_of }
 
+// The ways in which the gaps match, where two codes differ.
+fn ways_to_match(one: Str, other: Str) -> List<Text> {
+  var ways = List<Text>()
+  for at, gap in gaps(one) {
+    other_gap = gaps(other)[at]
+    if gap.text == other_gap.text { continue }
+    if gap.has_same_zeros(other_gap) { ways.push("same zeros") }
+    if gap.may_differ_by_padding(other_gap) { ways.push("padding") }
+    if gap.runs_together(other_gap) or other_gap.runs_together(gap) { ways.push("run together") }
+  }
+
+  ways
+}
+
+test "each way for gaps to match has a pair of codes that needs it" {
+  expect ways_to_match("1-005", "10-05") == ["same zeros"]
+  expect ways_to_match("B-07", "B-7") == ["padding"]
+  expect ways_to_match("2401", "24-1") == ["run together"]
+  expect ways_to_match("107", "L7") == ["run together"]
+}
+
+// The other examples in the module's comments.
+test are_alike {
+  "B-1O1", "B-101"     => true
+  "B101", "B-101"      => true
+  "L07", "L7"          => true
+  "24-I", "2401"       => true
+  "7O05", "7O5"        => true
+  "7-O05", "7O-5"      => true
+  "B-7-00", "B-70"     => true
+  "B-70", "B-7"        => false
+  "B-7O", "B-7"        => false
+  "B-7-01", "B-70-001" => false
+  "17", "107"          => false
+  "B-7-A", "B-70A"     => false
+}
+
 fn resembles(stocked: Str, recalled: Str) -> Bool {
   lots = warehouse_of("box M \{ 1 {stocked} }").stock.holdings().map(held => held.lot)
   not parse(recalled).lookalikes(lots).is_empty()

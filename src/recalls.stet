@@ -1,7 +1,7 @@
 // The recalled lots, and where their units are.
 import unicode
 import ./goods { Goods, Lot, units_in }
-import ./lot_codes { are_alike, marks, outline }
+import ./lot_codes { anchors, are_alike, at_a_glance }
 import ./notation { read_lot_code, read_product }
 import ./stock { Holding, Stock, held_at }
 import ./syntax { Reader, Token, mistake }
@@ -87,16 +87,16 @@ pub fn Recalls.unmatched(self, found: [Lot]) -> List<Recall> {
 // Finds the clean lots that a slip of typing may have kept from being recalled, each with every
 // recall that it resembles. Any product counts, since two people may name one product differently.
 pub fn Recalls.lookalikes(self, lots: [Lot]) -> Map<Lot, List<Recall>> {
-  by_marks = @listed.keys().group_by(recall => marks(recall.code))
+  by_anchors = @listed.keys().group_by(recall => anchors(recall.code))
   var lookalikes = Map<Lot, List<Recall>>()
   for lot in lots {
     if @cover(lot) or lookalikes.has(lot) { continue }
-    candidates = by_marks.get(marks(lot.code)) else continue
+    candidates = by_anchors.get(anchors(lot.code)) else continue
     var similar = candidates.filter(recall => are_alike(recall.code, lot.code))
 
     // Those that read the same come first.
-    reads_as = outline(lot.code)
-    similar.sort_by_int(recall => Int(outline(recall.code) != reads_as))
+    reads_as = at_a_glance(lot.code)
+    similar.sort_by_int(recall => Int(at_a_glance(recall.code) != reads_as))
     if not similar.is_empty() { lookalikes[lot] = similar }
   }
 
