@@ -1,9 +1,9 @@
 // The lines of a stock file that say what was shipped or discarded. They record what happened, so
 // they may take recalled goods.
 import ./notation { kind_named, read_agency, read_stack }
-import ./repacking { read_label, too_few }
 import ./syntax { Reader, mistake }
 import ./warehouse { Fate, Source, Warehouse }
+import ./statement_parts
 
 pub fn starts_line(reader: Reader) -> Bool {
   reader.next.is_word("ship") or reader.next.is_word("discard")
@@ -29,10 +29,10 @@ fn apply_to_goods(
   at = reader.next.at
   stack = read_stack(edit reader)
   reader.need("from")
-  from = read_label(warehouse, edit reader)
+  from = statement_parts.read_label(warehouse, edit reader)
   fate = read_fate(edit reader, is_shipped)
   warehouse.send(from, stack, fate, source) catch e {
-    fail too_few(warehouse, from, stack, e.available, at)
+    fail statement_parts.too_few(warehouse, from, stack, e.available, at)
   }
 }
 
@@ -45,7 +45,7 @@ fn apply_to_container(
   source: Source,
 ) {
   kind = reader.advance()
-  id = read_label(warehouse, edit reader)
+  id = statement_parts.read_label(warehouse, edit reader)
   if not kind.is_word(warehouse.containers[id].kind.name) {
     fail mistake(kind.at, "this says `{kind.text}`, but the label is on {warehouse.name(id)}")
   }
