@@ -1,16 +1,11 @@
 // The lines of a stock file that say what was shipped or discarded. They record what happened, so
 // they may take recalled goods.
 import ./notation { kind_named, read_agency, read_stack }
+import ./statement_parts { read_label, too_few }
 import ./syntax { Reader, mistake }
 import ./warehouse { Fate, Source, Warehouse }
-import ./statement_parts
 
-pub fn starts_line(reader: Reader) -> Bool {
-  reader.next.is_word("ship") or reader.next.is_word("discard")
-}
-
-pub fn apply_line(edit warehouse: Warehouse, edit reader: Reader, source: Source) {
-  is_shipped = reader.advance().is_word("ship")
+pub fn apply(edit warehouse: Warehouse, edit reader: Reader, is_shipped: Bool, source: Source) {
   if kind_named(reader.next) is none {
     apply_to_goods(edit warehouse, edit reader, is_shipped, source)
   } else {
@@ -29,10 +24,10 @@ fn apply_to_goods(
   at = reader.next.at
   stack = read_stack(edit reader)
   reader.need("from")
-  from = statement_parts.read_label(warehouse, edit reader)
+  from = read_label(warehouse, edit reader)
   fate = read_fate(edit reader, is_shipped)
   warehouse.send(from, stack, fate, source) catch e {
-    fail statement_parts.too_few(warehouse, from, stack, e.available, at)
+    fail too_few(warehouse, from, stack, e.available, at)
   }
 }
 
@@ -45,7 +40,7 @@ fn apply_to_container(
   source: Source,
 ) {
   kind = reader.advance()
-  id = statement_parts.read_label(warehouse, edit reader)
+  id = read_label(warehouse, edit reader)
   if not kind.is_word(warehouse.containers[id].kind.name) {
     fail mistake(kind.at, "this says `{kind.text}`, but the label is on {warehouse.name(id)}")
   }

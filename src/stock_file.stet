@@ -1,7 +1,7 @@
 // Reads the files that describe pallets and what became of them, and applies each statement as it's
 // read.
 import scan
-import ./goods { Kind }
+import ./goods { Kind, Lot }
 import ./leaving
 import ./notation { kind_named, read_code, read_list, read_stack }
 import ./repacking
@@ -9,6 +9,9 @@ import ./reserving
 import ./stock { ContainerId }
 import ./syntax { Reader, mistake }
 import ./warehouse { Container, Source, Warehouse }
+
+// The first word of a statement that isn't a container's description.
+type Keyword = move | open | put | take | ship | discard | reserve | release
 
 type File { name: Str, lines: scan.LineIndex }
 
@@ -20,16 +23,48 @@ pub fn apply(edit warehouse: Warehouse, file_name: Str, text: Str) {
   while reader.find_line() {
     if kind_named(reader.next) is some(kind) {
       read_container(edit warehouse, edit reader, file, kind, none, 0)
-    } else if leaving.starts_line(reader) {
-      leaving.apply_line(edit warehouse, edit reader, file.source(reader.next.at))
-    } else if reserving.starts_line(reader) {
-      reserving.apply_line(edit warehouse, edit reader, file.source(reader.next.at))
     } else {
       source = file.source(reader.next.at)
-      repacking.apply_line(edit warehouse, edit reader, source)
+      keyword = read_keyword(edit reader)
+      apply_statement(edit warehouse, edit reader, keyword, source)
     }
 
     reader.need_line_end()
+  }
+}
+
+fn read_keyword(edit reader: Reader) -> Keyword {
+  for keyword in Keyword.all {
+    if reader.eat(keyword.name) { return keyword }
+  }
+
+  keywords = Keyword.all.map(keyword => "`{keyword.name}`").join(", ")
+  fail reader.expected("{keywords} or a container such as `pallet P1`")
+}
+
+// Reads what follows the keyword, and applies it.
+fn apply_statement(
+  edit warehouse: Warehouse,
+  edit reader: Reader,
+  keyword: Keyword,
+  source: Source,
+) {
+  // Whatever any other statement says, it never creates or loses a unit of any lot.
+  claim if keyword is not (:ship | :discard) {
+    every lot: Lot {
+      warehouse.stock.units(lot) == (old warehouse).stock.units(lot)
+    }
+  }
+
+  match keyword {
+    :move => repacking.apply_move(edit warehouse, edit reader, source)
+    :open => repacking.apply_open(edit warehouse, edit reader)
+    :put => repacking.apply_put(edit warehouse, edit reader)
+    :take => repacking.apply_take(edit warehouse, edit reader)
+    :ship => leaving.apply(edit warehouse, edit reader, is_shipped: true, source)
+    :discard => leaving.apply(edit warehouse, edit reader, is_shipped: false, source)
+    :reserve => reserving.apply_reserve(edit warehouse, edit reader, source)
+    :release => reserving.apply_release(edit warehouse, edit reader)
   }
 }
 
