@@ -9,7 +9,7 @@ import ./pick_sheet
 import ./picking
 import ./recall_sheet
 import ./recalls { Recall, Recalls }
-import ./ship_file { Shortfall }
+import ./ship_file { MissingFileSign }
 import ./stock_file
 import ./syntax { Mistake }
 import ./warehouse { Warehouse }
@@ -32,7 +32,10 @@ Options is cli.Cli {
 }
 
 // Each case holds the message for the user.
-type Failure = mistake(Text) | unreadable(Text) | output_lost(Text)
+type Failure =
+  | mistake(Text)        // A line of a file is malformed, or contradicts the others.
+  | unusable_file(Text)  // A file can't be read, or a stock file is empty, a copy or named twice.
+  | output_lost(Text)
 
 // No sheet is printed once any file has been found unreadable, malformed or contradictory.
 claim before io.with_stdout(_) {
@@ -50,7 +53,7 @@ claim never uses Stdout except [io.with_stdout, cli.read, cli.report]
 fn read_text(file: cli.File) -> Text { decoded(file, read_bytes(file)) }
 
 fn read_bytes(file: cli.File) -> List<u8> {
-  io.read(file.path()) catch e { fail Failure.unreadable(e.unquoted()) }
+  io.read(file.path()) catch e { fail Failure.unusable_file(e.unquoted()) }
 }
 
 fn decoded(file: cli.File, bytes: [u8]) -> Text {
@@ -64,7 +67,10 @@ fn shown(mistake: Mistake, file: cli.File, text: Str) -> Failure {
 type FilesByBytes = Map<List<u8>, List<cli.File>>
 
 // Also returns the first sign that a file was left out.
-fn read_warehouse(files: [cli.File], edit files_by_bytes: FilesByBytes) -> (Warehouse, Shortfall?) {
+fn read_warehouse(
+  files: [cli.File],
+  edit files_by_bytes: FilesByBytes,
+) -> (Warehouse, MissingFileSign?) {
   // Neither a sheet nor an order is ever based on a stock file that has been emptied.
   claim if succeeds {
     every file in files { read_bytes(file) returned _ }
@@ -72,11 +78,11 @@ fn read_warehouse(files: [cli.File], edit files_by_bytes: FilesByBytes) -> (Ware
   }
 
   var warehouse = Warehouse(), shipped = 0
-  var shortfall: Shortfall? = none
+  var missing_file: MissingFileSign? = none
   for file in files {
     bytes = read_bytes(file)
     if bytes.is_empty() {
-      fail Failure.unreadable(
+      fail Failure.unusable_file(
         "{file.text()}: this stock file is empty, and `>` may have emptied it."
           + " If it's meant to record nothing, add a comment to it"
       )
@@ -88,25 +94,25 @@ fn read_warehouse(files: [cli.File], edit files_by_bytes: FilesByBytes) -> (Ware
     edit twins = files_by_bytes.get_or_insert(bytes, [])
     for twin in twins {
       is_repeat = io.is_same_file(twin.path(), file.path()) catch e {
-        fail Failure.unreadable(e.unquoted())
+        fail Failure.unusable_file(e.unquoted())
       }
 
       if is_repeat {
-        fail Failure.unreadable("{file.text()}: this file is named twice")
+        fail Failure.unusable_file("{file.text()}: this file is named twice")
       }
     }
 
     is_blank = syntax.says_nothing(text) catch e { fail shown(e, file, text) }
     if twins.first() is some(original) and not is_blank {
-      fail Failure.unreadable(
+      fail Failure.unusable_file(
         "{file.text()}: this is an exact copy of {original.text()}."
           + " If both are meant, add a comment to one of them"
       )
     }
 
     twins.push(file)
-    if shortfall is none {
-      shortfall = ship_file.shortfall_in(file.text(), text, shipped)
+    if missing_file is none {
+      missing_file = ship_file.missing_file_sign(file.text(), text, shipped)
     }
 
     earlier_transfers = warehouse.history.size
@@ -114,7 +120,7 @@ fn read_warehouse(files: [cli.File], edit files_by_bytes: FilesByBytes) -> (Ware
     shipped += total_shipped(warehouse.history[earlier_transfers..])
   }
 
-  (warehouse, shortfall)
+  (warehouse, missing_file)
 }
 
 // The total in a new file's comment can come round again if an older shipment has been corrected,
@@ -178,7 +184,7 @@ fn run(options: Options, agency: Text?) -> u8 {
   }
 
   var stock_files = FilesByBytes()
-  (warehouse, shortfall) = read_warehouse(options.stock, edit stock_files)
+  (warehouse, missing_file) = read_warehouse(options.stock, edit stock_files)
   recalled = read_recalls(options.recalls)
   var output = "", is_short = false
   if not options.order.is_empty() {
@@ -192,7 +198,7 @@ fn run(options: Options, agency: Text?) -> u8 {
   }
 
   if agency is none {
-    output.add(recall_sheet.write(warehouse, recalled, shortfall))
+    output.add(recall_sheet.write(warehouse, recalled, missing_file))
   }
 
   io.with_stdout(add => add(output)) catch e { fail Failure.output_lost("{e}") }
@@ -216,7 +222,7 @@ fn main() -> u8 {
         io.print_error(message)
         1
       }
-      :unreadable(message) => io.report(2, "picksheet: {system.unquoted_line(message)}")
+      :unusable_file(message) => io.report(2, "picksheet: {system.unquoted_line(message)}")
       :output_lost(message) =>
         io.report(3, "picksheet: the sheets are incomplete: {system.unquoted_line(message)}")
     }

@@ -1,5 +1,6 @@
-// Reads and writes goods, as in `40 cases of 4 packs of 6 beans lot B-101`. The sheets use the same
-// notation as the files, so that a line of one can be copied into the other.
+// Reads and writes goods, as in `40 cases of 4 packs of 6 beans lot B-101`. The sheets write goods
+// as a stock file does, so that they can be copied into one. A file of recalls is stricter, since
+// it refuses bullets: there the sheets' `409 lot N` has to be `"409" lot N`.
 //
 // Names are folded to one case as they're read, and are compared exactly from then on.
 import unicode
@@ -184,14 +185,18 @@ pub fn stack_text(stack: Stack) -> Text {
 
 pub fn lot_text(lot: Lot) -> Text { "{product_text(lot.product)} lot {code_text(lot.code)}" }
 
-pub fn product_text(product: Str) -> Text {
-  is_reserved =
-    product == "lot" or Kind.all.any(kind => product == kind.name or product == kind.plural)
-  if is_reserved { "\"{product}\"" } else { code_text(product) }
+pub fn product_text(product: Str) -> Text { name_text(product) }
+
+pub fn agency_text(agency: Str) -> Text { name_text(agency) }
+
+fn name_text(name: Str) -> Text {
+  is_lot_or_kind = name == "lot" or Kind.all.any(kind => name == kind.name or name == kind.plural)
+  if is_lot_or_kind { "\"{name}\"" } else { quoted_unless_one_word(name) }
 }
 
-pub fn agency_text(agency: Str) -> Text { product_text(agency) }
+// Writes a lot code or a label.
+pub fn code_text(code: Str) -> Text { quoted_unless_one_word(code) }
 
-pub fn code_text(code: Str) -> Text {
-  if is_one_word(code) { code } else { "\"{code}\"" }
+fn quoted_unless_one_word(text: Str) -> Text {
+  if is_one_word(text) { text } else { "\"{text}\"" }
 }

@@ -81,7 +81,12 @@ fn cautions_for(
 }
 
 fn caution_text(warehouse: Warehouse, visited: ContainerId, held: Holding) -> Text {
-  place = if held.container == visited { "" } else { " ({warehouse.in_or_on(held.container)})" }
+  place = if held.container == visited {
+    ""
+  } else {
+    " ({warehouse.placement_text(held.container)})"
+  }
+
   "  CAUTION: don't pick {lot_text(held.lot)}, which is recalled{place}\n"
 }
 

@@ -5,13 +5,13 @@ import ./notation { agency_text, lot_text, stack_text }
 import ./outflow { Outflow, outflows_in, shipments, units_discarded, units_shipped }
 import ./packing
 import ./recalls { Recall, Recalls, locate }
-import ./ship_file { Shortfall }
+import ./ship_file { MissingFileSign }
 import ./stock { Holding }
 import ./warehouse { Transfer, Warehouse }
 
-pub fn write(warehouse: Warehouse, recalls: Recalls, shortfall: Shortfall?) -> Text {
+pub fn write(warehouse: Warehouse, recalls: Recalls, missing_file: MissingFileSign?) -> Text {
   var sheet = "RECALL SHEET\n"
-  if shortfall is some(first) { sheet.add(shortfall_text(first)) }
+  if missing_file is some(sign) { sheet.add(missing_file_text(sign)) }
   if recalls.listed.is_empty() { return sheet + "\nNo lots are recalled.\n" }
 
   here = locate(warehouse.stock, recalls).group_by(held => held.lot)
@@ -44,9 +44,9 @@ pub fn write(warehouse: Warehouse, recalls: Recalls, shortfall: Shortfall?) -> T
   sheet
 }
 
-fn shortfall_text(shortfall: Shortfall) -> Text {
-  "CHECK: is a stock file missing? {shortfall.file_name} counts {shortfall.counted.with_commas()}"
-    + " shipped before it, but the earlier files have {shortfall.found.with_commas()}.\n"
+fn missing_file_text(sign: MissingFileSign) -> Text {
+  "CHECK: is a stock file missing? {sign.file_name} counts {sign.counted.with_commas()}"
+    + " shipped before it, but the earlier files have {sign.found.with_commas()}.\n"
 }
 
 fn in_order(lots: [Lot]) -> List<Lot> { lots.sorted_by(lot => (lot.product[..], lot.code[..])) }

@@ -25,12 +25,12 @@ pub fn write(warehouse: Warehouse, picks: [Pick], agency: Str) -> Text {
 
 // A file whose first line counts more earlier shipments than were found in the files before it.
 // `counted` is kept as digits, since an edited comment may not fit in an Int.
-pub data Shortfall { file_name: Text, counted: Text, found: Int }
+pub data MissingFileSign { file_name: Text, counted: Text, found: Int }
 
-pub fn shortfall_in(file_name: Str, text: Str, found: Int) -> Shortfall? {
+pub fn missing_file_sign(file_name: Str, text: Str, found: Int) -> MissingFileSign? {
   counted = try count_in(text)
   if counted.to_int() is some(units) and units <= found { return none }
-  Shortfall { file_name, counted, found }
+  MissingFileSign { file_name, counted, found }
 }
 
 // The digits of the count on a file's first line. As in other lines, case and spacing don't matter,

@@ -131,7 +131,8 @@ pub fn Stock.open(edit self, place: ContainerId, packages: Stack) {
   packing.unpack(edit @contents[place], packages)
 }
 
-// Some units of one lot in one container. Every line of a sheet is made from one of these.
+// Some units of one lot that are directly in one container: either all that it has, or a pick's
+// share of them.
 pub data Holding { container: ContainerId, lot: Lot, units: Count }
 
 pub spec fn held_at(holdings: [Holding], container: Int, lot: Lot) -> Int {

@@ -1,5 +1,5 @@
 // The labeled containers: what they're called, where they stand, what they hold and how it got
-// there.
+// there, which of them are reserved, and which goods and containers have left.
 import ./goods { Kind, Lot, Stack, units_among }
 import ./notation { agency_text, code_text }
 import ./stock { ContainerId, Stock }
@@ -79,7 +79,7 @@ spec fn are_levels(levels: [Level], containers: [Container]) -> Bool {
   }
 }
 
-// What `is_within` works out. It compares levels only so that it ends for any arguments.
+// The definition behind `encloses`. It compares levels only so that it ends for any arguments.
 spec fn is_inside(levels: [Level], containers: [Container], id: Int, other: Int) -> Bool {
   decreases max(levels.get(id)?.depth else 0, 0)
 
@@ -89,7 +89,8 @@ spec fn is_inside(levels: [Level], containers: [Container], id: Int, other: Int)
     and is_inside(levels, containers, outer, other)
 }
 
-// Says whether `id` is `outer`, or is inside it at any depth.
+// Says whether `outer` is `id`, or holds it at any depth. This is for claims, and running code asks
+// the same question from the other side, as `is_within(id, outer)`.
 pub spec fn Warehouse.encloses(self, outer: Int, id: Int) -> Bool {
   is_inside(@levels, @containers, id, outer)
 }
@@ -281,15 +282,15 @@ pub fn Warehouse.set_apart(edit self, id: ContainerId) {
   if @containers[id].outer.take() is some(outer) { _ = @inner[outer].swap_remove(id) }
 }
 
-// Says whether `id` is `other`, or is inside it at any depth.
-pub fn Warehouse.is_within(self, id: ContainerId, other: ContainerId) -> Bool {
-  claim result == is_inside(@levels, @containers, id, other)
+// Says whether `id` is `outer`, or is inside it at any depth. It's `encloses` from the other side.
+pub fn Warehouse.is_within(self, id: ContainerId, outer: ContainerId) -> Bool {
+  claim result == @encloses(outer, id)
   claim terminates
 
   var at = id
-  while at != other {
-    invariant is_inside(@levels, @containers, at, other)
-      == is_inside(@levels, @containers, id, other)
+  while at != outer {
+    invariant is_inside(@levels, @containers, at, outer)
+      == is_inside(@levels, @containers, id, outer)
     decreases @levels.get(at)?.depth else 0
 
     at = @containers[at].outer else return false
@@ -427,13 +428,13 @@ pub fn Warehouse.departure_text(self, id: ContainerId) -> Text? {
 }
 
 // Such as "in box M1" or "on pallet P2".
-pub fn Warehouse.in_or_on(self, id: ContainerId) -> Text {
+pub fn Warehouse.placement_text(self, id: ContainerId) -> Text {
   "{@containers[id].kind.in_or_on()} {@name(id)}"
 }
 
 // Such as "box M1, on pallet P2".
 pub fn Warehouse.location(self, id: ContainerId) -> Text {
   var location = @name(id)
-  for outer in @around(id) { location.add(", {@in_or_on(outer)}") }
+  for outer in @around(id) { location.add(", {@placement_text(outer)}") }
   location
 }
