@@ -2,17 +2,17 @@
 import cli
 import io
 import system
+import ./input { Failure, read_text, shown }
+import ./ledger
 import ./notation
 import ./order { Order }
-import ./outflow { total_shipped }
 import ./pick_sheet
 import ./picking
 import ./recall_sheet
 import ./recalls { Recall, Recalls }
-import ./ship_file { MissingFileSign }
+import ./ship_file
 import ./stock_file
 import ./syntax { Mistake }
-import ./warehouse { Warehouse }
 
 // Turns descriptions of donated pallets into a pick sheet, and a sheet that locates recalled goods.
 data Options {
@@ -31,12 +31,6 @@ Options is cli.Cli {
   ship_to as "--ship-to AGENCY"
 }
 
-// Each case holds the message for the user.
-type Failure =
-  | mistake(Text)        // A line of a file is malformed, or contradicts the others.
-  | unusable_file(Text)  // A file can't be read, or a stock file is empty, a copy or named twice.
-  | output_lost(Text)
-
 // No sheet is printed once any file has been found unreadable, malformed or contradictory.
 claim before io.with_stdout(_) {
   io.read never failed
@@ -49,87 +43,6 @@ claim before io.with_stdout(_) {
 
 // The only other output is the text for --help.
 claim never uses Stdout except [io.with_stdout, cli.read, cli.report]
-
-fn read_text(file: cli.File) -> Text { decoded(file, read_bytes(file)) }
-
-fn read_bytes(file: cli.File) -> List<u8> {
-  io.read(file.path()) catch e { fail Failure.unusable_file(e.unquoted()) }
-}
-
-fn decoded(file: cli.File, bytes: [u8]) -> Text {
-  syntax.decode(bytes) catch e { fail shown(e, file, syntax.without_bom(bytes).utf8_lossy()) }
-}
-
-fn shown(mistake: Mistake, file: cli.File, text: Str) -> Failure {
-  :mistake(mistake.show(file.text(), text))
-}
-
-type FilesByBytes = Map<List<u8>, List<cli.File>>
-
-// Also returns the first sign that a file was left out.
-fn read_warehouse(
-  files: [cli.File],
-  edit files_by_bytes: FilesByBytes,
-) -> (Warehouse, MissingFileSign?) {
-  // Neither a sheet nor an order is ever based on a stock file that has been emptied.
-  claim if succeeds {
-    every file in files { read_bytes(file) returned _ }
-      and every read_bytes(_) returned bytes { bytes.size > 0 }
-  }
-
-  var warehouse = Warehouse(), shipped = 0
-  var missing_file: MissingFileSign? = none
-  for file in files {
-    bytes = read_bytes(file)
-    if bytes.is_empty() {
-      fail Failure.unusable_file(
-        "{file.text()}: this stock file is empty, and `>` may have emptied it."
-          + " If it's meant to record nothing, add a comment to it"
-      )
-    }
-
-    text = decoded(file, bytes)
-
-    // A file of moves could often be applied twice with no sign that the stock had gone wrong.
-    edit twins = files_by_bytes.get_or_insert(bytes, [])
-    for twin in twins {
-      is_repeat = io.is_same_file(twin.path(), file.path()) catch e {
-        fail Failure.unusable_file(e.unquoted())
-      }
-
-      if is_repeat {
-        fail Failure.unusable_file("{file.text()}: this file is named twice")
-      }
-    }
-
-    is_blank = syntax.says_nothing(text) catch e { fail shown(e, file, text) }
-    if twins.first() is some(original) and not is_blank {
-      fail Failure.unusable_file(
-        "{file.text()}: this is an exact copy of {original.text()}."
-          + " If both are meant, add a comment to one of them"
-      )
-    }
-
-    twins.push(file)
-    if missing_file is none {
-      missing_file = ship_file.missing_file_sign(file.text(), text, shipped)
-    }
-
-    earlier_transfers = warehouse.history.size
-    stock_file.apply(edit warehouse, file.text(), text) catch e { fail shown(e, file, text) }
-    shipped += total_shipped(warehouse.history[earlier_transfers..])
-  }
-
-  (warehouse, missing_file)
-}
-
-// The total in a new file's comment can come round again if an older shipment has been corrected,
-// and the file mustn't then be refused as a copy. One that has only that comment may be a copy.
-fn unlike(earlier: FilesByBytes, take file: Text) -> Text {
-  if file.count("\n") == 1 { return file }
-  while earlier.has(file.bytes) { file.add("# This is not a copy.\n") }
-  file
-}
 
 fn read_recalls(files: [cli.File]) -> Recalls {
   // No file's recalls are dropped.
@@ -179,12 +92,12 @@ fn run(options: Options, agency: Text?) -> u8 {
   }
 
   // The order that's recorded is the one that was planned, so it has no recalled unit either.
-  claim before ship_file.write(_, recorded, _) {
+  claim before ship_file.write(_, recorded, _, _) {
     last picking.plan returned planned and identical(planned, recorded)
   }
 
-  var stock_files = FilesByBytes()
-  (warehouse, missing_file) = read_warehouse(options.stock, edit stock_files)
+  stock = ledger.read(options.stock)
+  warehouse = stock.warehouse
   recalled = read_recalls(options.recalls)
   var output = "", is_short = false
   if not options.order.is_empty() {
@@ -192,13 +105,13 @@ fn run(options: Options, agency: Text?) -> u8 {
     picks = picking.plan(warehouse, wanted, recalled)
     is_short = pick_sheet.is_short(wanted, picks)
     output = match agency {
-      some(name) => unlike(stock_files, ship_file.write(warehouse, picks, name))
+      some(name) => ship_file.write(warehouse, picks, name, file => stock.would_be_copy(file))
       none => pick_sheet.write(warehouse, wanted, recalled, picks) + "\n\n"
     }
   }
 
   if agency is none {
-    output.add(recall_sheet.write(warehouse, recalled, missing_file))
+    output.add(recall_sheet.write(warehouse, recalled, stock.missing_file))
   }
 
   io.with_stdout(add => add(output)) catch e { fail Failure.output_lost("{e}") }

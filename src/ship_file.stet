@@ -6,7 +6,12 @@ import ./warehouse { Warehouse }
 
 const count_comment = "# Units shipped before this:"
 
-pub fn write(warehouse: Warehouse, picks: [Pick], agency: Str) -> Text {
+pub fn write(
+  warehouse: Warehouse,
+  picks: [Pick],
+  agency: Str,
+  would_be_copy: fn([u8]) -> Bool,
+) -> Text {
   // This grows with each order, so one that's repeated doesn't look like a stray copy.
   var file = "{count_comment} {total_shipped(warehouse.history)}\n"
   to = agency_text(agency)
@@ -20,6 +25,9 @@ pub fn write(warehouse: Warehouse, picks: [Pick], agency: Str) -> Text {
     for stack in pick.pulled { file.add("ship {stack_text(stack)} from {label} to {to}\n") }
   }
 
+  // The count can come round again if an older shipment has been corrected, and the file mustn't
+  // then be refused.
+  while would_be_copy(file.bytes) { file.add("# This is not a copy.\n") }
   file
 }
 
