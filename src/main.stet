@@ -12,7 +12,7 @@ import ./recall_sheet
 import ./recalls { Recall, Recalls }
 import ./ship_file
 import ./stock_file
-import ./syntax { Mistake }
+import ./syntax
 
 // Turns descriptions of donated pallets into a pick sheet, and a sheet that locates recalled goods.
 data Options {
@@ -30,6 +30,9 @@ Options is cli.Cli {
   order as "-o --order FILE",
   ship_to as "--ship-to AGENCY"
 }
+
+// What the command line asks to have printed.
+type Output = recall_sheet | both_sheets | ship_file(agency: Text)
 
 // No sheet is printed once any file has been found unreadable, malformed or contradictory.
 claim before io.with_stdout(_) {
@@ -76,7 +79,7 @@ fn read_order(files: [cli.File]) -> Order {
   wanted
 }
 
-fn run(options: Options, agency: Text?) -> u8 {
+fn run(options: Options, output: Output) -> u8 {
   // The picks and both sheets go by the recalls that were read, from every file that was named.
   claim before read_recalls(files) { identical(files, options.recalls) }
   claim before picking.plan(_, _, against) {
@@ -97,39 +100,43 @@ fn run(options: Options, agency: Text?) -> u8 {
   }
 
   stock = ledger.read(options.stock)
-  warehouse = stock.warehouse
   recalled = read_recalls(options.recalls)
-  var output = "", is_short = false
-  if not options.order.is_empty() {
-    wanted = read_order(options.order)
-    picks = picking.plan(warehouse, wanted, recalled)
-    is_short = pick_sheet.is_short(wanted, picks)
-    output = match agency {
-      some(name) => ship_file.write(warehouse, picks, name, file => stock.would_be_copy(file))
-      none => pick_sheet.write(warehouse, wanted, recalled, picks) + "\n\n"
+  (text, is_short) = match output {
+    :recall_sheet => (recall_sheet.write(stock.warehouse, recalled, stock.missing_file), false)
+    :both_sheets => {
+      wanted = read_order(options.order)
+      picks = picking.plan(stock.warehouse, wanted, recalled)
+      var sheets = pick_sheet.write(stock.warehouse, wanted, recalled, picks) + "\n\n"
+      sheets.add(recall_sheet.write(stock.warehouse, recalled, stock.missing_file))
+      (sheets, picking.is_short(wanted, picks))
+    }
+    :ship_file(agency) => {
+      wanted = read_order(options.order)
+      picks = picking.plan(stock.warehouse, wanted, recalled)
+      file = ship_file.write(stock.warehouse, picks, agency, bytes => stock.would_be_copy(bytes))
+      (file, picking.is_short(wanted, picks))
     }
   }
 
-  if agency is none {
-    output.add(recall_sheet.write(warehouse, recalled, stock.missing_file))
-  }
-
-  io.with_stdout(add => add(output)) catch e { fail Failure.output_lost("{e}") }
+  io.with_stdout(add => add(text)) catch e { fail Failure.output_lost("{e}") }
   if is_short { 4 } else { 0 }
 }
 
-fn Options.agency(self) -> Text? {
-  name = try @ship_to
-  notation.agency_named(system.raw_name_bytes(name)) else fail cli.invalid(
+fn Options.output(self) -> Output {
+  if @order.is_empty() { return :recall_sheet }
+  name = @ship_to else return :both_sheets
+  agency = notation.agency_named(system.raw_name_bytes(name)) else fail cli.invalid(
     "picksheet",
     "--ship-to needs a name that a stock file could hold in quotes",
   )
+
+  :ship_file(agency)
 }
 
 fn main() -> u8 {
   options = cli.read<Options>("picksheet", reject_repeats: true) catch e { return cli.report(e) }
-  agency = options.agency() catch e { return cli.report(e) }
-  run(options, agency) catch failure {
+  output = options.output() catch e { return cli.report(e) }
+  run(options, output) catch failure {
     match failure {
       :mistake(message) => {
         io.print_error(message)

@@ -33,6 +33,16 @@ pub spec fn units_of_product(holdings: [Holding], product: Text) -> Int {
   holdings.sum(held => if held.lot.product == product { held.units } else { 0 })
 }
 
+pub fn units_by_product(holdings: [Holding]) -> Map<Text, Int> {
+  claim every product: Text {
+    (result.get(product) else 0) == units_of_product(holdings, product)
+  }
+
+  var units = Map<Text, Int>()
+  for held in holdings { units.get_or_insert(held.lot.product, 0) += held.units }
+  units
+}
+
 // The units that are neither recalled nor reserved.
 pub spec fn available_units(
   warehouse: Warehouse,

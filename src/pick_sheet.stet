@@ -2,7 +2,7 @@
 import unicode
 import ./goods { Lot }
 import ./notation { lot_text, product_text, stack_text }
-import ./order { Order, units_of_product }
+import ./order { Order, units_by_product }
 import ./picking { Pick }
 import ./recalls { Recall, Recalls, is_recalled, locate }
 import ./stock { ContainerId, Holding, held_at }
@@ -26,15 +26,6 @@ pub fn write(warehouse: Warehouse, order: Order, recalls: Recalls, picks: [Pick]
   }
 
   sheet + "\n" + summary(order, picks, recalled, clean_reserved(warehouse, recalls))
-}
-
-pub fn is_short(order: Order, picks: [Pick]) -> Bool {
-  claim result == any product, ordered in order {
-    units_of_product(picks.map(pick => pick.share), product) < ordered
-  }
-
-  picked = units_by_product(picks.map(pick => pick.share))
-  order.any((product, ordered) => (picked.get(product) else 0) < ordered)
 }
 
 // For each container that's visited, the recalled goods that it has, and then those that the
@@ -152,14 +143,4 @@ fn shortage_reason(picked: Int, recalled: Int?, reserved: Int?) -> Text {
   if reserved is some(count) { reasons.push("{count.with_commas()} reserved") }
   if not reasons.is_empty() { return reasons.join(", ") }
   if picked == 0 { "not in stock" } else { "no more in stock" }
-}
-
-fn units_by_product(holdings: [Holding]) -> Map<Text, Int> {
-  claim every product: Text {
-    (result.get(product) else 0) == units_of_product(holdings, product)
-  }
-
-  var units = Map<Text, Int>()
-  for held in holdings { units.get_or_insert(held.lot.product, 0) += held.units }
-  units
 }

@@ -1,6 +1,6 @@
 // Turns the units that are allocated to an order into packages for a worker to open and pull.
 import ./goods { Count, Goods, Lot, Stack, units_among, units_in }
-import ./order { Order, allocate }
+import ./order { Order, allocate, units_by_product, units_of_product }
 import ./packing { gain_by_opening, lying }
 import ./recalls { Recalls, is_recalled }
 import ./stock { Holding, Stock }
@@ -36,6 +36,15 @@ pub fn plan(warehouse: Warehouse, order: Order, recalls: Recalls) -> List<Pick> 
   }
 
   picks
+}
+
+pub fn is_short(order: Order, picks: [Pick]) -> Bool {
+  claim result == any product, ordered in order {
+    units_of_product(picks.map(pick => pick.share), product) < ordered
+  }
+
+  picked = units_by_product(picks.map(pick => pick.share))
+  order.any((product, ordered) => (picked.get(product) else 0) < ordered)
 }
 
 // What's pulled is the share's units of its lot, and nothing else.
