@@ -26,7 +26,6 @@
 These are the ones that neither SPEC.md nor README.md gives.
 
 ### Names and numbers
-- A lot is a product and a code. The same code on another product is another lot.
 - A product or an agency that's called `lot`, or by a kind of container such as `bags`, needs
   quotes.
 - Invisible characters in a name are refused. A run of spaces in a quoted name counts as one.
@@ -48,7 +47,7 @@ These are the ones that neither SPEC.md nor README.md gives.
 - If the destination of `move all` is inside the source, it stays where it is, and so does any
   container that it's in, with all that that holds.
 - A reservation stays with its label, so a box that's emptied by `move all` is still reserved.
-- A stock file can't be named twice, even if it's blank. The message says so, and doesn't call it a
+- Even a blank stock file is refused if it's named twice. No file that's named twice is called a
   copy, since no comment would help. Files of recalls may be copies.
 
 ### Saved orders

@@ -50,10 +50,13 @@ fi
 expect_exit 0 "$PROGRAM" --help
 expect_text out usage
 
-# The example in README.md.
+# The examples in README.md.
 cp "$examples"/*.txt .
 expect_exit 0 "$PROGRAM" pallets.txt repacking.txt --order order.txt --recalls recalls.txt
 diff sheets.txt out
+
+expect_exit 1 "$PROGRAM" pallets.txt mistake.txt --recalls recalls.txt
+expect_text err 'mistake.txt:2:6: this needs 61 corn lot C-7, but by now pallet P1 has 60'
 
 expect_exit 0 "$PROGRAM" pallets.txt repacking.txt --order order.txt --recalls recalls.txt \
   --ship-to "Hope Pantry"
